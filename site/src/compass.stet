@@ -1,0 +1,69 @@
+// Places and headings on the chart. They're whole numbers, so that a mirror image is exact, and so
+// that a rhythm draws the same course in every browser.
+
+// Distances are in hundred-thousandths of the boat's length.
+pub const length = 100_000
+
+// Headings are in hundredths of a degree, clockwise from the top of the chart. They don't wrap
+// round, so a boat that has circled twice to the left is heading -720 degrees.
+pub const degree = 100
+
+const quarter_turn = 90 * degree
+const half_turn = 180 * degree
+
+// What `sine` gives for 1.
+const unit = 10_000
+
+// From the start line, x is to the right and y is ahead.
+pub data Point { x: Int = 0, y: Int = 0 }
+
+pub spec fn Point.mirrors(self, other: Point) -> Bool { @x == -other.x and @y == other.y }
+
+pub fn Point.moved(self, heading: Int, distance: Int) -> Point {
+  // Rounding never swallows a move, whichever way it points.
+  claim distance < 2 or result != self
+
+  (across, ahead) = direction(heading)
+  Point { x: @x + distance * across / unit, y: @y + distance * ahead / unit }
+}
+
+pub fn Point.distance_squared(self, other: Point) -> Int {
+  (across, ahead) = (@x - other.x, @y - other.y)
+  across * across + ahead * ahead
+}
+
+// A heading's sine and cosine.
+fn direction(heading: Int) -> (Int, Int) {
+  claim result.0.abs() >= unit / 2 or result.1.abs() >= unit / 2
+
+  angle = (heading % (4 * quarter_turn)).abs()
+  (rising, falling) = (sine(angle % quarter_turn), sine(quarter_turn - angle % quarter_turn))
+  (across, ahead) = match angle / quarter_turn {
+    0 => (rising, falling)
+    1 => (falling, -rising)
+    2 => (-rising, -falling)
+    else => (-falling, rising)
+  }
+
+  (if heading < 0 { -across } else { across }, ahead)
+}
+
+// This is Bhaskara I's formula, from the seventh century. It's never more than 0.002 out.
+fn sine(angle: Int) -> Int {
+  require 0 <= angle <= quarter_turn
+  claim 0 <= result <= unit
+  claim angle < quarter_turn / 2 or result >= unit / 2
+
+  arch = angle * (half_turn - angle)
+  unit * 16 * arch / (5 * half_turn * half_turn - 4 * arch)
+}
+
+pub proof fn moves_mirror(from: Point, heading: Int, twin: Point, opposite: Int, distance: Int) {
+  require twin.mirrors(from), opposite == -heading
+  claim if from.moved(heading, distance) returns to {
+    if twin.moved(opposite, distance) returns twin_to { twin_to.mirrors(to) }
+  }
+
+  prove direction(opposite).0 == -direction(heading).0
+  prove direction(opposite).1 == direction(heading).1
+}
