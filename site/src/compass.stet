@@ -27,6 +27,13 @@ pub fn Point.moved(self, heading: Int, distance: Int) -> Point {
   Point { x: @x + distance * across / unit, y: @y + distance * ahead / unit }
 }
 
+// Where this point is for someone who stands at `origin` and faces along `heading`.
+pub fn Point.seen_from(self, origin: Point, heading: Int) -> Point {
+  (across, ahead) = direction(heading)
+  (x, y) = (@x - origin.x, @y - origin.y)
+  Point { x: (x * ahead - y * across) / unit, y: (x * across + y * ahead) / unit }
+}
+
 pub fn Point.distance_squared(self, other: Point) -> Int {
   (across, ahead) = (@x - other.x, @y - other.y)
   across * across + ahead * ahead

@@ -10,3 +10,6 @@ test "a move ends where trigonometry says" {
 }
 
 expect Point { x: 1, y: 2 }.distance_squared(Point { x: -2, y: 6 }) == 25
+
+// Someone who faces right has the top of the chart on their left.
+expect Point { x: 9, y: 3 }.seen_from(Point { x: 2, y: 1 }, 90 * degree) == Point { x: -2, y: 7 }

@@ -1,6 +1,6 @@
 // How strokes move the boat. Time is counted in steps, so the tempo has no effect on the course.
 import ./compass { Point, degree, length }
-import ./rhythm { Pair, Rhythm, Stroke }
+import ./rhythm { Pair, Stroke }
 
 // How far one stroke carries the boat, by the time that it has stopped gliding.
 pub table push(stroke: Stroke) -> Int {
@@ -47,26 +47,31 @@ fn share(owed: Int) -> Int {
 
 // The hull on the start line, and then after each of these steps.
 pub fn course(pairs: [Pair]) -> List<Hull> {
-  claim result.size == pairs.size + 1 and result[0] == Hull {}
-  claim every step, pair in pairs { follows(result[step], pair, result[step + 1]) }
+  claim is_course(pairs, result)
 
   var hulls: List<Hull> = [Hull {}]
   for step, pair in pairs { hulls.push(hulls[step].rowed(pair)) }
   hulls
 }
 
+pub spec fn is_course(pairs: [Pair], hulls: [Hull]) -> Bool {
+  hulls.size == pairs.size + 1
+    and hulls[0] == Hull {}
+    and every step, pair in pairs { follows(hulls[step], pair, hulls[step + 1]) }
+}
+
 spec fn follows(before: Hull, pair: Pair, after: Hull) -> Bool {
   before.rowed(pair) returns _ and before.rowed(pair) == after
 }
 
-spec fn Hull.mirrors(self, other: Hull) -> Bool {
+pub spec fn Hull.mirrors(self, other: Hull) -> Bool {
   @at.mirrors(other.at)
     and @heading == -other.heading
     and @glide == other.glide
     and @spin == -other.spin
 }
 
-proof fn steps_mirror(hull: Hull, next: Hull, twin: Hull, twin_next: Hull, pair: Pair) {
+pub proof fn steps_mirror(hull: Hull, next: Hull, twin: Hull, twin_next: Hull, pair: Pair) {
   require twin.mirrors(hull), follows(hull, pair, next), follows(twin, pair.swapped(), twin_next)
   claim twin_next.mirrors(next)
 
@@ -77,30 +82,4 @@ proof fn steps_mirror(hull: Hull, next: Hull, twin: Hull, twin_next: Hull, pair:
     twin_next.heading,
     share(hull.glide + push_of(pair)),
   )
-}
-
-// Swapping the sides mirrors every step of the course, exactly.
-pub proof fn swapping_mirrors_the_course(rhythm: Rhythm, steps: Size, step: Size) {
-  require step <= steps
-  claim if course(rhythm.repeated(steps)) returns plain {
-    if course(rhythm.swapped().repeated(steps)) returns twin { twin[step].mirrors(plain[step]) }
-  }
-
-  if step > 0 and course(rhythm.repeated(steps)) returns plain {
-    if course(rhythm.swapped().repeated(steps)) returns twin {
-      swapping_mirrors_the_course(rhythm, steps, step - 1)
-      pair = rhythm.repeated(steps)[step - 1]
-      steps_mirror(plain[step - 1], plain[step], twin[step - 1], twin[step], pair)
-    }
-  }
-}
-
-// If the two sides row alike, the boat never leaves the center line.
-pub proof fn balanced_rhythms_go_straight(rhythm: Rhythm, steps: Size, step: Size) {
-  require rhythm.left == rhythm.right, step <= steps
-  claim if course(rhythm.repeated(steps)) returns hulls {
-    hulls[step].at.x == 0 and hulls[step].heading == 0
-  }
-
-  swapping_mirrors_the_course(rhythm, steps, step)
 }

@@ -17,7 +17,7 @@ test "a stroke swings the bow away from its own side" {
 }
 
 test "a lopsided rhythm curls all the way round" {
-  hulls = course(Rhythm("P.", "d.").repeated(244))
+  hulls = course(rhythm.Rhythm("P.", "d.").repeated(244))
 
   // It turns 3 degrees in two steps, so it stays on the right until the circle closes.
   expect hulls[..240].all(hull => hull.at.x >= 0)
@@ -26,7 +26,7 @@ test "a lopsided rhythm curls all the way round" {
 }
 
 test "a call and answer snakes from side to side" {
-  hulls = course(Rhythm("S.S.........S.S.", "....S.S.S.S.....").repeated(96))
+  hulls = course(rhythm.Rhythm("S.S.........S.S.", "....S.S.S.S.....").repeated(96))
   for phrase in 0..6 {
     expect hulls[phrase * 16 + 5].heading > 5 * degree
     expect hulls[phrase * 16 + 13].heading < -5 * degree

@@ -9,6 +9,7 @@ pub type Seat = Int where 0 <= it < seat_count
 
 // The sides are the rowers' own, as they face the bow.
 pub type Side = left | right
+pub Side is Json
 
 pub fn Side.other(self) -> Side {
   if self == :left { :right } else { :left }
