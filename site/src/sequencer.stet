@@ -1,0 +1,95 @@
+// Turns the pulse into beats. Each beat is made once: the synth sounds it, and the page is told of
+// that same beat, to show it and to move the hull.
+import ./pulse { Pace, Pulse, Rate }
+import ./rhythm { Pair, Rhythm, Seat }
+
+// All that the page can ask for. To go back to the start line, it adds one to `restarts`.
+pub data Orders { rhythm: Rhythm, pace: Pace, is_playing: Bool, restarts: Int = 0 }
+
+pub type Thump = silent | light | heavy
+
+pub data Beat { seat: Seat, pair: Pair, thump: Thump }
+
+pub fn Beat.swapped(self) -> Beat { Beat { ..self, pair: @pair.swapped() } }
+
+// Every fourth thump begins a bar, and is heavier.
+pub fn thump_at(meter: rhythm.Meter, seat: Seat) -> Thump {
+  if seat % meter.steps != 0 { return :silent }
+  if seat % (4 * meter.steps) == 0 { :heavy } else { :light }
+}
+
+pub fn beat_at(plan: Rhythm, seat: Seat) -> Beat {
+  claim result.seat == seat and result.pair == plan.pair(seat)
+
+  Beat { seat, pair: plan.pair(seat), thump: thump_at(plan.meter, seat) }
+}
+
+pub type Event = beat(Beat) | restarted
+
+data Report { event: Event, frame: Int }
+
+pub type Sequencer {
+  pub readonly orders: Orders,
+  pub readonly pulse: Pulse,
+  frame: Int = 0,
+  unreported: List<Report> = [],
+}
+
+pub fn Sequencer.new(take orders: Orders, rate: Rate) -> Sequencer {
+  Sequencer { orders, pulse: Pulse(rate) }
+}
+
+spec fn Sequencer.events(self) -> [Event] { @unreported.map(report => report.event) }
+
+pub fn Sequencer.obey(edit self, take orders: Orders) {
+  claim @orders == old orders
+
+  // No edit, swap or change of pace touches the pulse. Only a restart does.
+  claim if old orders.restarts == old @orders.restarts { @pulse == old @pulse }
+
+  if orders.restarts != @orders.restarts {
+    @pulse = Pulse(@pulse.rate)
+    @unreported.push(Report { event: :restarted, frame: @frame })
+  }
+
+  @orders = orders
+}
+
+// Lets one frame pass, and returns the beat that falls on it.
+pub fn Sequencer.tick(edit self) -> Beat? {
+  spec is_due = old @orders.is_playing and old @pulse.is_due()
+  claim @orders == old @orders
+  claim if is_due { result == beat_at(@orders.rhythm, old @pulse.seat) } else { result is none }
+  claim @pulse == if @orders.is_playing { (old @pulse).ticked(@orders.pace) } else { old @pulse }
+
+  // Whatever is sounded will be reported, and nothing else will.
+  claim match result {
+    some(beat) => @events() == (old self).events() + [Event.beat(beat)]
+    none => @events() == (old self).events()
+  }
+
+  @frame += 1
+  if not @orders.is_playing { return none }
+
+  before = @pulse
+  @pulse = before.ticked(@orders.pace)
+  if not before.is_due() { return none }
+
+  beat = beat_at(@orders.rhythm, before.seat)
+  @unreported.push(Report { event: :beat(beat), frame: @frame })
+  beat
+}
+
+// Hands over the events that have reached the ear, which is `lag` frames behind the sequencer.
+pub fn Sequencer.report(edit self, lag: Size) -> List<Event> {
+  // Each event is handed over once, and in order, however late the page asks.
+  claim result + @events() == (old self).events()
+
+  heard = @unreported.find_where(report => report.frame + lag > @frame) else @unreported.size
+  events = @unreported[..heard].map(report => report.event)
+  @unreported.remove_range(0, heard)
+  events
+}
+
+// Whether nothing more will happen until the orders change.
+pub fn Sequencer.is_idle(self) -> Bool { not @orders.is_playing and @unreported.is_empty() }
