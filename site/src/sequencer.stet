@@ -10,8 +10,6 @@ pub type Thump = silent | light | heavy
 
 pub data Beat { seat: Seat, pair: Pair, thump: Thump }
 
-pub fn Beat.swapped(self) -> Beat { Beat { ..self, pair: @pair.swapped() } }
-
 // Every fourth thump begins a bar, and is heavier.
 pub fn thump_at(meter: rhythm.Meter, seat: Seat) -> Thump {
   if seat % meter.steps != 0 { return :silent }
