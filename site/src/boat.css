@@ -1,0 +1,34 @@
+.berth { padding-bottom: 1.1rem }
+
+/* The woodwork is drawn 1280 by 140, and has room for 48 benches of 21 from x = 136. */
+.boat { position: relative; aspect-ratio: 1280 / 140; user-select: none; -webkit-user-select: none }
+.crew { position: absolute; inset: 0 10.625%; display: flex }
+.bench { position: relative; flex: 1; min-width: 0; display: grid; grid-template: 50% 50% / 100% }
+
+.rower { display: block; min-height: 0; padding: 0; border-radius: 10px; cursor: pointer }
+.rower.left { scale: 1 -1 }
+.rower:focus-visible { outline: 2px solid var(--ink); outline-offset: -1px }
+
+@media (hover: hover) {
+  .rower:hover { background: rgb(36 68 155 / 0.13) }
+}
+
+/* The blocks on the keel plank show where the thumps fall. */
+.block {
+  position: absolute;
+  inset: 0;
+  margin: auto;
+  width: 30%;
+  height: 3%;
+  border-radius: 2px;
+  background: #f3dfae;
+  pointer-events: none;
+}
+
+.count { position: absolute; top: 100%; width: 100%; text-align: center; font-size: 0.75rem; color: var(--pencil) }
+.thump-heavy .block { width: 55%; height: 4.5%; background: var(--highlighter) }
+.thump-heavy .count { font-weight: bold; color: var(--ink) }
+
+.caption { position: absolute; right: 90.5%; margin: 0; text-align: right; font-style: italic; line-height: 1.05; color: var(--pencil) }
+.caption.right { top: 1% }
+.caption.left { bottom: 1% }
