@@ -1,11 +1,26 @@
 import ./boat { Boat }
+import ./player
+import ./speakers { BrowserSpeakers, Speakers }
+import ./transport { Transport }
+
+with Speakers = BrowserSpeakers {}
 
 view Page() {
   <main>
     <header>
-      <h1>"Snake Boat Rhythm Trials"</h1>
-      <p>"Click a rower to give them a stroke. What you hear is what steers."</p>
+      <hgroup>
+        <h1>"Snake Boat Rhythm Trials"</h1>
+        <p>
+          "Click a rower to give them a stroke. What you hear is what steers. Best with headphones."
+        </p>
+      </hgroup>
+      <Transport/>
     </header>
+    if player.has_no_sound {
+      <p class="alert warning" role="alert">
+        "This browser won't make sound here, so the crew rows in silence."
+      </p>
+    }
     <Boat/>
   </main>
 }

@@ -32,3 +32,9 @@
 .caption { position: absolute; right: 90.5%; margin: 0; text-align: right; font-style: italic; line-height: 1.05; color: var(--pencil) }
 .caption.right { top: 1% }
 .caption.left { bottom: 1% }
+
+/* The pulse is a stripe of highlighter, which comes at once and fades behind itself. */
+.bench { border-radius: 10px; transition: background-color 350ms }
+.bench.pulse { background-color: rgb(247 207 61 / 0.6); transition: none }
+.block { transition: scale 350ms }
+.pulse .block { scale: 2.4; transition: none }

@@ -1,5 +1,6 @@
 // The boat, which is the sequencer. Its bow is on the left, so the crew's right side is at the top.
-import ./rhythm { Rower, Seat, seat_count }
+import ./player
+import ./rhythm { Pair, Rower, Seat, Stroke, seat_count }
 import ./rower { Figure }
 import ./score
 import ./sequencer { thump_at }
@@ -20,10 +21,12 @@ pub view Boat() {
 
 view Bench(seat: Seat) {
   live thump = thump_at(score.plan.meter, seat)
+  live beat = player.ringing.first_where(beat => beat.seat == seat)
+  live heard = @beat?.pair else Pair {}
 
-  <div class="bench thump-{@thump.name}">
-    <RowerButton place={Rower { side: :right, seat }}/>
-    <RowerButton place={Rower { side: :left, seat }}/>
+  <div class="bench thump-{@thump.name}" class.pulse={player.ringing.last()?.seat == seat}>
+    <RowerButton place={Rower { side: :right, seat }} heard={@heard.right}/>
+    <RowerButton place={Rower { side: :left, seat }} heard={@heard.left}/>
     if @thump != :silent {
       <span class="block"></span>
       <span class="count" aria-hidden="true">{seat + 1}</span>
@@ -31,7 +34,7 @@ view Bench(seat: Seat) {
   </div>
 }
 
-view RowerButton(place: Rower) {
+view RowerButton(place: Rower, heard: Stroke) {
   live stroke = score.plan.stroke(place)
 
   <button
@@ -40,6 +43,6 @@ view RowerButton(place: Rower) {
     aria-label="Seat {place.seat + 1}, {place.side.name}: {@stroke.label}"
     on.click={score.click(place)}
   >
-    <Figure stroke={@stroke}/>
+    <Figure stroke={@stroke} heard={heard}/>
   </button>
 }

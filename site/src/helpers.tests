@@ -1,5 +1,32 @@
 // Ways for the page tests to find things, and to read them back.
-import test_tabs { BrowserTab, css }
+import browser
+import test_tabs { BrowserTab, css, open_tab, wait }
+import ./speakers { Speakers }
+
+// A test's audio thread stands still, so the tests row without sound, on the same sequencer.
+pub data NoSpeakers {}
+
+pub NoSpeakers is Speakers {
+  fn open(self) -> AudioContext? { none }
+}
+
+pub const step = 125ms
+
+// Opens the page, and sets the pace at which a step takes `step`.
+pub fn open_page(address: Str = "/") -> BrowserTab {
+  tab = open_tab(address)
+  tab.type("Pace", "480")
+  tab
+}
+
+// Presses Row, and waits until halfway through the last of these steps.
+pub fn row_for(tab: BrowserTab, steps: Int) {
+  tab.click("Row")
+  wait(step * steps - step / 2)
+}
+
+// The seat that the pulse is on, as the id of its left rower.
+pub fn pulse_of(tab: BrowserTab) -> Text? { tab.attribute(css(".pulse .left"), "id") }
 
 // Seats are numbered from 1, as they are on the page.
 pub fn rower_at(side: Str, seat: Int) -> Text { css("#rower-{side}-{seat}") }

@@ -1,9 +1,18 @@
 // One rower from above, facing left, with the keel along the bottom and the water at the top.
 import ./rhythm { Stroke }
 
-pub view Figure(stroke: Stroke) {
-  <svg class="figure is-{stroke.name}" viewBox="-10.5 -70 21 70" aria-hidden="true">
-    <g transform="translate(0 -53)"><Mark stroke={stroke}/></g>
+// `stroke` is what they're told to row, and `heard` is what they have just rowed. The splash goes
+// by the second, so an edit can't show a stroke that wasn't heard, or hide one that was.
+pub view Figure(stroke: Stroke, heard: Stroke) {
+  <svg
+    class="figure is-{stroke.name} heard-{heard.name}"
+    viewBox="-10.5 -70 21 70"
+    aria-hidden="true"
+  >
+    <g transform="translate(0 -53)">
+      if heard != :rest { <Splash stroke={heard}/> }
+      <Mark stroke={stroke}/>
+    </g>
     <g transform="translate(2 -12.5)">
       <path class="knees" d="M2 -2.5l-9 -1M2 3l-9 1.5"/>
       <g class="paddle">
@@ -13,6 +22,13 @@ pub view Figure(stroke: Stroke) {
       <g class="body"><Body/></g>
     </g>
   </svg>
+}
+
+view Splash(stroke: Stroke) {
+  <g class="splash is-{stroke.name}">
+    <circle class="ripple" r="9"/>
+    <circle class="spray" r="13" pathLength="10"/>
+  </g>
 }
 
 pub view Body() {

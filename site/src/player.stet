@@ -1,0 +1,137 @@
+// Plays the rhythm. The page keeps no clock of its own. It sends its orders to the sequencer, and
+// everything that moves here follows the beats that the sequencer says it has sounded.
+import browser
+import sound
+import ./pulse { Pace }
+import ./score
+import ./sequencer { Beat, Event, Orders, Sequencer }
+import ./speakers { Speakers }
+import ./synth { Synth }
+import ./trial { Trial }
+import ./rhythm
+
+// A splash stays on the water for this many steps.
+const splash_steps = 6
+
+pub var is_playing = false
+pub var pace: Pace = 408
+pub var run = Trial(:bend)
+
+// The last few beats that were heard, oldest first.
+pub var ringing: List<Beat> = []
+
+pub var has_no_sound = false
+
+var restarts = 0
+var audio: AudioContext? = none
+var has_begun = false
+
+live orders = Orders {
+  rhythm: score.plan,
+  pace: @pace,
+  is_playing: @is_playing,
+  restarts: @restarts,
+}
+
+pub fn play_or_pause() {
+  @is_playing = not @is_playing
+
+  // A browser allows sound only after a click or a key press, so it has to be started from here.
+  if not @has_begun { @audio = Speakers.open() }
+  @has_begun = true
+  wake_audio()
+}
+
+// A phone suspends a page's sound for a call, and may leave it suspended.
+action wake_audio() {
+  restart if running
+
+  context = @audio else return
+  await context.resume() catch _ { @is_playing = false }
+}
+
+pub fn set_pace(chosen: Pace) { @pace = chosen }
+
+pub fn restart() { @restarts += 1 }
+
+task keep_time {
+  run while @has_begun
+
+  if @audio is some(context) { await play_aloud(context) }
+  @has_no_sound = true
+  await play_silently()
+}
+
+// This only returns if the audio thread can't be used, as on a page that isn't served by https.
+fn play_aloud(context: AudioContext) {
+  rate = pulse.Rate.of(context.sample_rate.to_int() else return) else return
+  first = @orders
+  var (node, kept) =
+    await sound.keep(context, () => Synth(first, rate), Synth.fill, channels: 2) else return
+  node.connect(context.destination)
+  loop {
+    (sent, lag) = (@orders, frames_to_the_ear(context))
+    (events, is_idle) = await kept.run((edit it) => {
+      it.sequencer.obey(sent)
+      (it.sequencer.report(lag), it.sequencer.is_idle())
+    })
+
+    follow(events)
+    if is_idle { await until @orders != sent } else { await sleep(12ms) }
+  }
+}
+
+// Wireless headphones can be a few steps behind, so the picture waits for them.
+fn frames_to_the_ear(context: AudioContext) -> Size {
+  if context.state != :running or not context.supports("outputLatency") { return 0 }
+  (context.output_latency * context.sample_rate).to_int_clamped(0, 48_000)
+}
+
+// With no sound, the same sequencer runs here, a slice of time at once.
+fn play_silently() {
+  var silent = Sequencer(@orders, 4000)
+  began = Clock.monotonic()
+  var last = 0
+  loop {
+    sent = @orders
+    silent.obey(sent)
+    now = (Clock.monotonic() - began).ms()
+    for _ in 0..min(now - last, 1000) * 4 { _ = silent.tick() }
+    last = now
+
+    follow(silent.report(0))
+    if silent.is_idle() {
+      await until @orders != sent
+      last = (Clock.monotonic() - began).ms()
+    } else {
+      await sleep(25ms)
+    }
+  }
+}
+
+fn follow(events: [Event]) {
+  for event in events {
+    match event {
+      :beat(beat) => row(beat)
+      :restarted => {
+        @ringing.clear()
+        begin_trial()
+      }
+    }
+  }
+}
+
+// This is the one place where a stroke is shown and the hull is moved.
+fn row(beat: Beat) {
+  if @run.is_over() { begin_trial() }
+  @run.row(beat.pair)
+  @ringing.push(beat)
+  if @ringing.size > splash_steps { _ = @ringing.remove(0) }
+}
+
+fn begin_trial() { @run = Trial(:bend) }
+
+// The pen and the pulse are always on the same step.
+tested claim if @ringing.last() is some(beat) {
+  @run.rowed.last() == beat.pair and (@run.rowed.size - 1) % rhythm.seat_count == beat.seat
+}

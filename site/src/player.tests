@@ -1,0 +1,68 @@
+import test_tabs { css, wait }
+import ./helpers { NoSpeakers, open_page, pulse_of, row_for, rower_at, step }
+
+with test_tabs, Speakers = NoSpeakers {}
+
+test "the pulse runs from the bow, and those who have rowed make a splash" {
+  tab = open_page()
+  expect tab.count(css(".splash, .pulse")) == 0
+  row_for(tab, 4)
+  expect pulse_of(tab) == "rower-left-4"
+  expect tab.count(css(".splash")) == 4
+  for splash in ["left-1 .is-pull", "right-1 .is-pull", "right-3 .is-dip", "left-4 .is-dip"] {
+    expect tab.count(css("#rower-{splash}.splash")) == 1
+  }
+
+  expect tab.is_visible("This browser won't make sound here, so the crew rows in silence.")
+}
+
+test "an edit behind the pulse neither adds a splash nor changes one" {
+  tab = open_page()
+  row_for(tab, 2)
+  tab.click(rower_at("left", 1))
+  tab.click(rower_at("left", 2))
+  expect tab.count(css(".splash")) == 2 and tab.count(css(".splash.is-pull")) == 2
+}
+
+test "the beat stays steady through an edit on every step" {
+  tab = open_page()
+  row_for(tab, 1)
+  for steps in 0..60 {
+    expect pulse_of(tab) == "rower-left-{steps % 48 + 1}"
+    tab.click(rower_at("right", steps * 7 % 48 + 1))
+    wait(step)
+  }
+}
+
+test "a pause holds the pulse, and a restart takes it back to the bow" {
+  tab = open_page()
+  row_for(tab, 10)
+  tab.click("Pause")
+  wait(1m)
+  expect pulse_of(tab) == "rower-left-10"
+  tab.click("Row")
+  wait(step)
+  expect pulse_of(tab) == "rower-left-11"
+
+  tab.click("Restart")
+  wait(step / 2)
+  expect pulse_of(tab) == "rower-left-1"
+}
+
+test "a restart while paused clears the water, and stays paused" {
+  tab = open_page()
+  row_for(tab, 10)
+  tab.click("Pause")
+  tab.click("Restart")
+  wait(1s)
+  expect tab.count(css(".splash, .pulse")) == 0 and tab.is_disabled("Restart")
+}
+
+test "the pace is what the slider says" {
+  tab = open_page()
+  tab.type("Pace", "240")
+  expect tab.is_visible("60 thumps a minute")
+  tab.click("Row")
+  wait(5100ms)
+  expect pulse_of(tab) == "rower-left-21"
+}
