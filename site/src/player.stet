@@ -65,7 +65,9 @@ task keep_time {
 // This only returns if the audio thread can't be used, as on a page that isn't served by https.
 fn play_aloud(context: AudioContext) {
   rate = pulse.Rate.of(context.sample_rate.to_int() else return) else return
-  first = @orders
+
+  // The synth starts paused, or its first beat could go by before it reaches the speakers.
+  first = Orders { ..@orders, is_playing: false }
   var (node, kept) =
     await sound.keep(context, () => Synth(first, rate), Synth.fill, channels: 2) else return
   node.connect(context.destination)
