@@ -25,6 +25,7 @@
 body {
   --fine: rgb(70 140 150 / 0.085);
   --heavy: rgb(70 140 150 / 0.14);
+  min-height: 100dvh;
   color: var(--ink);
   background:
     linear-gradient(var(--heavy) 1px, transparent 0) 0 0 / 70px 70px,

@@ -1,4 +1,5 @@
 import ./boat { Boat }
+import ./margin { Margin }
 import ./player
 import ./speakers { BrowserSpeakers, Speakers }
 import ./transport { Transport }
@@ -22,5 +23,6 @@ view Page() {
       </p>
     }
     <Boat/>
+    <Margin/>
   </main>
 }

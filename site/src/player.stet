@@ -2,6 +2,7 @@
 // everything that moves here follows the beats that the sequencer says it has sounded.
 import browser
 import sound
+import ./channel { Channel }
 import ./pulse { Pace }
 import ./score
 import ./sequencer { Beat, Event, Orders, Sequencer }
@@ -15,7 +16,11 @@ const splash_steps = 6
 
 pub var is_playing = false
 pub var pace: Pace = 408
+pub var water = Channel.bend
+
+// The trial that's being rowed, and the one that the rhythm as it now stands would make.
 pub var run = Trial(:bend)
+pub live forecast = trial.forecast(@water, score.plan)
 
 // The last few beats that were heard, oldest first.
 pub var ringing: List<Beat> = []
@@ -53,6 +58,15 @@ action wake_audio() {
 pub fn set_pace(chosen: Pace) { @pace = chosen }
 
 pub fn restart() { @restarts += 1 }
+
+pub fn choose(chosen: Channel) {
+  if chosen == @water { return }
+  @water = chosen
+  restart()
+
+  // Until the first beat, there may be no sequencer to report the restart.
+  if @run.rowed.is_empty() { begin_trial() }
+}
 
 task keep_time {
   run while @has_begun
@@ -131,7 +145,7 @@ fn row(beat: Beat) {
   if @ringing.size > splash_steps { _ = @ringing.remove(0) }
 }
 
-fn begin_trial() { @run = Trial(:bend) }
+fn begin_trial() { @run = Trial(@water) }
 
 // The pen and the pulse are always on the same step.
 tested claim if @ringing.last() is some(beat) {

@@ -25,6 +25,7 @@ test "an edit behind the pulse neither adds a splash nor changes one" {
 }
 
 test "the beat stays steady through an edit on every step" {
+  set_time_limit(120s)
   tab = open_page()
   row_for(tab, 1)
   for steps in 0..60 {

@@ -1,0 +1,94 @@
+// The plot in the margin: the channel, the course that the rhythm would take, and the pen's line.
+import extra/zoomable { Zoomable }
+import ./channel { Channel }
+import ./compass { Point, degree }
+import ./hull { Hull }
+import ./player
+import ./plot
+import ./rhythm { Stroke }
+import ./trial { Trial }
+
+// The steps after a forecast's verdict are left out, so that the chart holds still during edits.
+live frame = plot.frame_around(
+  player.water.legs().map(leg => leg.from).filter(point => point.y >= 0)
+    + (player.forecast.hulls[..=player.forecast.judged_steps()] + player.run.hulls).map(
+      hull => hull.at
+    )
+)
+
+pub view Chart() {
+  live scale = 1000.0 / plot.size_of(@frame.size)
+  live center = (plot.size_of(-@frame.center.x), plot.size_of(@frame.center.y))
+
+  <div class="chart">
+    <Zoomable label="The chart" fills={true} most={4.0} key={player.water}>
+      <svg viewBox="-500 -500 1000 1000" role="img" aria-label="The course on {player.water.title}">
+        <g class="world" style.transform="scale({@scale}) translate({@center.0}px, {@center.1}px)">
+          <Water water={player.water}/>
+          <Forecast trial={player.forecast}/>
+          <Ink trial={player.run}/>
+          <LittleBoat hull={player.run.hull()}/>
+        </g>
+      </svg>
+    </Zoomable>
+  </div>
+}
+
+// The water is the center line drawn with a broad round pen, which is just how `Channel.spot` sees
+// it.
+view Water(water: Channel) {
+  live half = plot.size_of(water.half_width)
+
+  if water.finish() is some(finish) {
+    <path class="bank" d={plot.center_line(water)} stroke-width={2.0 * @half + 6.0}/>
+    <path class="water" d={plot.center_line(water)} stroke-width={2.0 * @half}/>
+    <path class="start" d="M{-@half} 0H{@half}"/>
+    <g class="finish" transform={plot.pose(finish.from, finish.heading)}>
+      <path d="M{-@half} 0H{@half}"/>
+      <circle cx={-@half} r="9"/>
+      <circle cx={@half} r="9"/>
+    </g>
+  } else {
+    <circle class="lake" r="30000"/>
+  }
+}
+
+view Forecast(trial: Trial) {
+  live judged = trial.judged_steps()
+
+  <g class="forecast">
+    <path class="judged" d={plot.track(trial.hulls[..=@judged])}/>
+    <path class="after" d={plot.track(trial.hulls[@judged..])}/>
+    if trial.verdict is :aground(step, _) { <Cross at={trial.hulls[step].at}/> }
+  </g>
+}
+
+view Ink(trial: Trial) {
+  <g class="ink">
+    for stroke in [Stroke.dip, Stroke.pull, Stroke.shout] {
+      <path class="ticks is-{stroke.name}" d={plot.ticks(trial.rowed, trial.hulls, stroke)}/>
+    }
+    <path class="line" d={plot.track(trial.hulls)}/>
+    if trial.verdict is :aground(step, _) { <Cross at={trial.hulls[step].at}/> }
+  </g>
+}
+
+view Cross(at: Point) {
+  <path class="cross" d="M{plot.place(at)}m-13 -13l26 26m0 -26l-26 26"/>
+}
+
+// It glides from each step to the next, except when it's put back on the start line.
+view LittleBoat(hull: Hull) {
+  live step_ms = if player.run.rowed.size > 1 { 60_000 / player.pace } else { 0 }
+
+  <g
+    class="little-boat"
+    style.translate="{plot.size_of(hull.at.x)}px {plot.size_of(-hull.at.y)}px"
+    style.rotate="{F64(hull.heading) / F64(degree)}deg"
+    style.transition-duration="{@step_ms}ms"
+  >
+    <path d="M0 -52Q10 -20 8 22L3 42L6 47L0 54L-6 47L-3 42L-8 22Q-10 -20 0 -52Z"/>
+    <path class="benches" d="M0 -22V28"/>
+    <circle cy="46" r="3"/>
+  </g>
+}

@@ -1,0 +1,49 @@
+import test_tabs { css, wait }
+import ./helpers { NoSpeakers, open_page, points_of, pulse_of, row_for, rower_at, step }
+import ./speakers { Speakers }
+
+with test_tabs, Speakers = NoSpeakers {}
+
+test "the pen inks over the forecast, a step for each beat, with the little boat at its tip" {
+  tab = open_page()
+  row_for(tab, 2)
+  expect points_of(tab, ".ink .line") == [(0.0, 0.0), (0.0, -7.5), (0.0, -13.1)]
+  expect (tab.attribute(css(".little-boat"), "style") else "").contains("0px -13.1px")
+
+  wait(step * 28)
+  expect points_of(tab, ".ink .line") == points_of(tab, ".forecast .judged")[..31]
+  ticks = tab.attribute(css(".ticks.is-shout"), "d") else ""
+  expect ticks.bytes.count(letter => letter == 'M') == 4
+}
+
+test "an edit moves the forecast at once, but leaves what the pen has drawn" {
+  tab = open_page()
+  row_for(tab, 20)
+  inked = points_of(tab, ".ink .line")
+  tab.click(rower_at("left", 2))
+  expect points_of(tab, ".ink .line") == inked
+  expect points_of(tab, ".forecast .judged")[20].0 > inked[20].0
+}
+
+test "after running aground, the next trial starts on the beat" {
+  tab = open_page()
+  row_for(tab, 96)
+  expect tab.attribute(css(".ink .cross"), "d") == tab.attribute(css(".forecast .cross"), "d")
+  expect points_of(tab, ".ink .line").size == 97
+  wait(step)
+  expect points_of(tab, ".ink .line").size == 2 and pulse_of(tab) == "rower-left-1"
+}
+
+test "another channel begins a new trial, but the same one doesn't" {
+  tab = open_page()
+  row_for(tab, 20)
+  tab.click("Coconut Bend")
+  wait(step)
+  expect pulse_of(tab) == "rower-left-21"
+
+  tab.click("Long Reach")
+  wait(step / 2)
+  expect points_of(tab, ".ink .line").size == 2 and pulse_of(tab) == "rower-left-1"
+  expect tab.attribute(css(".water"), "stroke-width") == "160"
+  expect tab.attribute(css(".finish"), "transform") == "translate(0 -850) rotate(0)"
+}

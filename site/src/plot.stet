@@ -1,0 +1,65 @@
+// Turns courses and channels into SVG. On the chart a boat is 100 long, and y runs down.
+import ./channel { Channel }
+import ./compass { Point, degree, length }
+import ./hull { Hull }
+import ./rhythm { Pair, Side, Stroke }
+
+pub fn size_of(distance: Int) -> F64 { F64(distance / (length / 1000)) / 10.0 }
+
+pub fn place(point: Point) -> Text { "{size_of(point.x)} {size_of(-point.y)}" }
+
+// The transform for something that's drawn at the origin, facing up.
+pub fn pose(point: Point, heading: Int) -> Text {
+  "translate({place(point)}) rotate({F64(heading) / F64(degree)})"
+}
+
+fn line(points: [Point]) -> Text { "M" + points.map(place).join("L") }
+
+pub fn track(hulls: [Hull]) -> Text { line(hulls.map(hull => hull.at)) }
+
+pub fn center_line(water: Channel) -> Text {
+  finish = water.finish() else return ""
+  line(water.legs().map(leg => leg.from) + [finish.to()])
+}
+
+// A tick beside the course for each stroke of one kind, on the side where it was rowed.
+pub fn ticks(rowed: [Pair], hulls: [Hull], stroke: Stroke) -> Text {
+  reach = length / 20 + hull.push(stroke)
+  var path = ""
+  for step, pair in rowed {
+    Hull { at, heading, .. } = hulls[step]
+    for side in Side.all {
+      if pair.stroke(side) != stroke { continue }
+      outward = if side == :left { heading - 110 * degree } else { heading + 110 * degree }
+      path.add(line([at, at.moved(outward, reach)]))
+    }
+  }
+
+  path
+}
+
+// The square of the world that the chart shows.
+pub data Frame { center: Point, size: Int }
+
+const margin = length * 12 / 10
+
+pub fn frame_around(points: [Point]) -> Frame {
+  // Nothing that it's given falls off the chart, or even comes within a boat of its edge.
+  claim every point in points {
+    (point.x - result.center.x).abs() + length <= result.size / 2
+      and (point.y - result.center.y).abs() + length <= result.size / 2
+  }
+
+  var left = 0, right = 0, bottom = 0, top = 0
+  for i, point in points {
+    invariant every seen in points[..i] { left <= seen.x <= right and bottom <= seen.y <= top }
+
+    (left, right) = (min(left, point.x), max(right, point.x))
+    (bottom, top) = (min(bottom, point.y), max(top, point.y))
+  }
+
+  Frame {
+    center: Point { x: (left + right) / 2, y: (bottom + top) / 2 },
+    size: max(max(right - left, top - bottom), 4 * length) + 2 * margin,
+  }
+}
