@@ -40,3 +40,14 @@ body {
 .is-dip { --stroke: var(--dip) }
 .is-pull { --stroke: var(--pull) }
 .is-shout { --stroke: var(--shout) }
+
+/* Controls are ruled in ink, and the chosen one is picked out with a highlighter. */
+button:not(.primary, .ghost, .plain, .link, [role="tab"]), select {
+  border: 1px solid rgb(29 42 82 / 0.5);
+  background-color: var(--paper);
+  box-shadow: none;
+
+  &:hover:enabled { background-color: #fffdf5 }
+}
+
+button[aria-pressed="true"] { background: rgb(247 207 61 / 0.5); color: var(--ink) }

@@ -1,7 +1,9 @@
+import widgets/tooltips
 import ./boat { Boat }
 import ./margin { Margin }
 import ./player
 import ./speakers { BrowserSpeakers, Speakers }
+import ./toolbar { Toolbar }
 import ./transport { Transport }
 
 with Speakers = BrowserSpeakers {}
@@ -23,6 +25,8 @@ view Page() {
       </p>
     }
     <Boat/>
+    <Toolbar/>
     <Margin/>
+    <tooltips.Tooltips/>
   </main>
 }

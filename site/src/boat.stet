@@ -35,13 +35,23 @@ view Bench(seat: Seat) {
 }
 
 view RowerButton(place: Rower, heard: Stroke) {
+  var is_mouse = false
   live stroke = score.plan.stroke(place)
+
+  // A mouse edits as it's pressed. A finger may be about to scroll, so it waits for the click.
+  fn press(event: PointerEvent) {
+    @is_mouse = not event.touch and not event.pen
+    if @is_mouse and event.button == 0 and not event.ctrl { score.begin_drag(place) }
+  }
 
   <button
     id="rower-{place.side.name}-{place.seat + 1}"
     class="plain rower {place.side.name}"
     aria-label="Seat {place.seat + 1}, {place.side.name}: {@stroke.label}"
-    on.click={score.click(place)}
+    on.pointerdown={press(event)}
+    on.pointerenter={score.drag_to(place.seat)}
+    on.click={if event.click_count == 0 or not @is_mouse { score.click(place) }}
+    on.contextmenu.prevent={score.give(place, :rest)}
   >
     <Figure stroke={@stroke} heard={heard}/>
   </button>

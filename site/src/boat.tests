@@ -18,3 +18,33 @@ test "clicks take one rower through a dip, a pull, a shout and a rest" {
     expect tab.name_of(rower_at("left", 2)) == "Seat 2, left: {label}"
   }
 }
+
+test "a right click rests a rower, and a tap gives just one stroke" {
+  tab = open_tab("/")
+  tab.right_click(rower_at("left", 1))
+  tab.tap(rower_at("left", 2))
+  expect marks(tab, "left", 4) == ".d.d"
+}
+
+test "a drag paints along one side, and is undone in one step" {
+  tab = open_tab("/")
+  tab.hover(rower_at("left", 2))
+  tab.pointer_down()
+  tab.hover(rower_at("right", 6))
+  tab.hover(rower_at("left", 2))
+  tab.pointer_up()
+  tab.hover(rower_at("left", 8))
+  expect marks(tab, "left", 8) == "Pdddddd." and marks(tab, "right", 8) == "P.d.P..d"
+  tab.click("Undo")
+  expect marks(tab, "left", 8) == "P..dP.d." and tab.is_disabled("Undo")
+}
+
+test "a drag that's let go off the boat is over" {
+  tab = open_tab("/")
+  tab.hover(rower_at("right", 2))
+  tab.pointer_down()
+  tab.hover(css("h1"))
+  tab.pointer_up()
+  tab.hover(rower_at("right", 8))
+  expect marks(tab, "right", 8) == "Pdd.P..d"
+}

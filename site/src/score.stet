@@ -1,6 +1,80 @@
-// The rhythm that's being written.
-import ./rhythm { Rhythm, Rower }
+// The rhythm that's being written, and every way to change it.
+import extra/undo
+import ./rhythm { Meter, Rhythm, Rower, Seat, Spacing, Stroke, seat_count }
 
 pub var plan = Rhythm("P..dP.d.P..dS...", "P.d.P..dP.d.S.d.")
+pub var history = undo.History<Rhythm>.new()
 
-pub fn click(rower: Rower) { @plan.give(rower, @plan.stroke(rower).next()) }
+// With no brush, a click takes a rower on to the next stroke.
+pub var brush: Stroke? = none
+pub var spacing: Spacing = seat_count
+
+// A drag gives one stroke to each rower that it passes, and is undone all at once.
+data Drag { at: Rower, stroke: Stroke, before: Rhythm }
+
+var drag: Drag? = none
+
+pub fn set_brush(chosen: Stroke?) { @brush = chosen }
+pub fn set_spacing(chosen: Spacing) { @spacing = chosen }
+
+// Replaces the rhythm, as a step that can be undone.
+pub fn write(take next: Rhythm) {
+  @drag = none
+  if next == @plan { return }
+  @history.record(@plan)
+  @plan = next
+}
+
+pub fn give(rower: Rower, stroke: Stroke) {
+  var next = @plan
+  next.give(rower, stroke, spacing: @spacing)
+  write(next)
+}
+
+// A brush rests a rower who already has its stroke, so that a second click takes back the first.
+pub fn click(rower: Rower) {
+  present = @plan.stroke(rower)
+  give(rower, if @brush == present { :rest } else { @brush else present.next() })
+}
+
+pub fn begin_drag(rower: Rower) {
+  before = @plan
+  click(rower)
+  @drag = Drag { at: rower, stroke: @plan.stroke(rower), before }
+}
+
+// A quick pointer jumps over rowers, so this fills in the seats between. It keeps to the side that
+// the drag began on, since a hand wanders.
+pub fn drag_to(seat: Seat) {
+  Drag { at, stroke, before } = @drag else return
+  var next = @plan
+  for passed in min(at.seat, seat)..=max(at.seat, seat) {
+    next.give(Rower { ..at, seat: passed }, stroke, spacing: @spacing)
+  }
+
+  if @plan == before { write(next) } else { @plan = next }
+  @drag = Drag { at: Rower { ..at, seat }, stroke, before }
+}
+
+task end_drags {
+  loop {
+    await Window.wait_for(["pointerup", "pointercancel", "blur"])
+    @drag = none
+  }
+}
+
+pub fn swap_sides() { write(@plan.swapped()) }
+pub fn shift_to_bow() { write(@plan.shifted(seat_count - 1)) }
+pub fn shift_to_stern() { write(@plan.shifted(1)) }
+pub fn clear() { write(@plan.cleared()) }
+pub fn set_meter(meter: Meter) { write(Rhythm { ..@plan, meter }) }
+
+pub fn undo_edit() {
+  @drag = none
+  @history.undo(edit @plan)
+}
+
+pub fn redo_edit() {
+  @drag = none
+  @history.redo(edit @plan)
+}
