@@ -8,6 +8,7 @@
   --ink: #1d2a52;
   --pencil: #66625a;
   --highlighter: #f7cf3d;
+  --home: #26703a;
   --rest: #d9c7a3;
   --dip: #12868c;
   --pull: #24449b;
@@ -51,3 +52,5 @@ button:not(.primary, .ghost, .plain, .link, [role="tab"]), select {
 }
 
 button[aria-pressed="true"] { background: rgb(247 207 61 / 0.5); color: var(--ink) }
+
+h2 { margin: 0; font-size: 1.25rem; font-style: italic; font-weight: normal; letter-spacing: 0 }

@@ -1,3 +1,4 @@
+import widgets/dialog
 import widgets/tooltips
 import ./boat { Boat }
 import ./margin { Margin }
@@ -28,5 +29,6 @@ view Page() {
     <Toolbar/>
     <Margin/>
     <tooltips.Tooltips/>
+    <dialog.ConfirmDialog/>
   </main>
 }

@@ -1,4 +1,4 @@
-.chart { height: 100%; min-height: 0; overflow: hidden; border: 1.5px solid var(--ink) }
+.chart { position: relative; height: 100%; min-height: 0; overflow: hidden; border: 1.5px solid var(--ink) }
 svg { display: block; width: 100%; height: 100%; overflow: visible }
 path { fill: none; stroke-linecap: round; stroke-linejoin: round }
 .world { transition: transform 450ms ease-out }
@@ -25,4 +25,44 @@ path { fill: none; stroke-linecap: round; stroke-linejoin: round }
 
 @media (prefers-reduced-motion: reduce) {
   .world { transition: none }
+}
+
+.pencil { color: #77736b }
+.pencil path { stroke: currentColor; stroke-width: 1.2; opacity: 0.8; vector-effect: non-scaling-stroke }
+.pencil text { fill: currentColor; font-style: italic; text-anchor: middle; dominant-baseline: central }
+.pencil.pointed { color: #2b2925; font-weight: bold }
+.pencil.pointed path { stroke-width: 3.5 }
+
+.stamp {
+  position: absolute;
+  top: 1.2rem;
+  right: 1rem;
+  margin: 0;
+  padding: 0.15rem 0.7rem;
+  border: 4px double;
+  border-radius: 4px;
+  background: rgb(248 243 228 / 0.85);
+  color: var(--shout);
+  font-size: 1.2rem;
+  font-weight: bold;
+  letter-spacing: 0.08em;
+  rotate: 7deg;
+  pointer-events: none;
+  animation: stamp 180ms ease-in;
+}
+
+.stamp.home { color: var(--home); font-size: 1.7rem; rotate: -7deg }
+@keyframes stamp { from { scale: 2; opacity: 0 } }
+
+.strayed {
+  position: absolute;
+  bottom: 0;
+  left: 0;
+  max-width: 60%;
+  margin: 0;
+  padding: 0.2rem 0.5rem;
+  background: rgb(248 243 228 / 0.9);
+  font-size: 0.88rem;
+  font-style: italic;
+  line-height: 1.2;
 }

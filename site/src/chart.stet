@@ -1,20 +1,25 @@
 // The plot in the margin: the channel, the course that the rhythm would take, and the pen's line.
 import extra/zoomable { Zoomable }
 import ./channel { Channel }
-import ./compass { Point, degree }
+import ./compass { Point, degree, length }
+import ./entry { Entry }
 import ./hull { Hull }
+import ./logbook
 import ./player
 import ./plot
 import ./rhythm { Stroke }
+import ./score
 import ./trial { Trial }
 
+live bends = player.water.legs().map(leg => leg.from).filter(point => point.y >= -length)
+live earlier = logbook.entries(player.water)
+live pencilled = @earlier.flat_map(entry => places(hull.course(entry.rowed)))
+
 // The steps after a forecast's verdict are left out, so that the chart holds still during edits.
-live frame = plot.frame_around(
-  player.water.legs().map(leg => leg.from).filter(point => point.y >= 0)
-    + (player.forecast.hulls[..=player.forecast.judged_steps()] + player.run.hulls).map(
-      hull => hull.at
-    )
-)
+live dotted = places(player.forecast.hulls[..=player.forecast.judged_steps()])
+live frame = plot.frame_around(@bends + @pencilled + @dotted + places(player.run.hulls))
+
+fn places(hulls: [Hull]) -> List<Point> { hulls.map(hull => hull.at) }
 
 pub view Chart() {
   live scale = 1000.0 / plot.size_of(@frame.size)
@@ -25,12 +30,21 @@ pub view Chart() {
       <svg viewBox="-500 -500 1000 1000" role="img" aria-label="The course on {player.water.title}">
         <g class="world" style.transform="scale({@scale}) translate({@center.0}px, {@center.1}px)">
           <Water water={player.water}/>
+          for entry in @earlier { <Pencil trial={entry}/> }
           <Forecast trial={player.forecast}/>
           <Ink trial={player.run}/>
           <LittleBoat hull={player.run.hull()}/>
         </g>
       </svg>
     </Zoomable>
+    match player.run.verdict {
+      :home(step) => <p class="stamp home">"Home in {step}"</p>
+      :aground(_, _) => <p class="stamp">"Aground"</p>
+      :open => {}
+    }
+    if not player.run.keeps_to(score.plan) {
+      <p class="strayed">"Edited on the way. The next trial will follow the dots."</p>
+    }
   </div>
 }
 
@@ -51,6 +65,21 @@ view Water(water: Channel) {
   } else {
     <circle class="lake" r="30000"/>
   }
+}
+
+view Pencil(trial: Entry) {
+  live hulls = hull.course(trial.rowed)
+  live end = @hulls[trial.rowed.size]
+
+  // The numbers stand at three distances, since trials often end close together.
+  live label = @end.at.moved(@end.heading, @frame.size * (1 + trial.number % 3) / 36)
+
+  <g class="pencil" class.pointed={logbook.pointed == trial.number}>
+    <path class="line" d={plot.track(@hulls)}/>
+    <text transform={plot.pose(@label, 0)} font-size={plot.size_of(@frame.size / 30)}>
+      {trial.number}
+    </text>
+  </g>
 }
 
 view Forecast(trial: Trial) {

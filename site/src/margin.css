@@ -1,6 +1,17 @@
 .margin { display: grid; grid-template-columns: minmax(0, 1fr) minmax(0, 2.1fr) minmax(0, 1.1fr); gap: 1.5rem }
 
-.waters { grid-column: 2; min-width: 0 }
+.side { display: grid; gap: 0.8rem; align-content: space-between; padding-top: 0.5rem }
+
+.waters { min-width: 0 }
 .waters :global([role="tablist"]) { justify-content: space-between; gap: 0; margin: 0; border: 0 }
 .waters :global([role="tab"]) { padding-inline: 0.35rem; white-space: nowrap }
-.plot { height: clamp(22rem, 100dvh - 25rem, 44rem); margin: 0; padding: 0 }
+.plot { height: clamp(22rem, 100dvh - 11vw - 13.2rem, 44rem); margin: 0; padding: 0 }
+.won { display: inline-flex; margin-left: -0.25rem; color: var(--home) }
+.won :global(svg) { width: 0.8rem; height: 0.8rem; fill: currentColor }
+
+.key { margin: 0; padding: 0; list-style: none; font-size: 0.9rem; font-style: italic; color: var(--pencil) }
+.key li { display: flex; align-items: center; gap: 0.5rem; margin: 0 }
+.key li::before { content: ""; flex: none; width: 1.8rem }
+.dots::before { border-top: 3px dotted var(--pull) }
+.pen::before { border-top: 2px solid var(--ink) }
+.lead::before { border-top: 1px solid var(--pencil) }

@@ -1,11 +1,16 @@
-// Everything below the boat: the choice of channel, and its chart.
+// Everything below the boat: the notes, the choice of channel, its chart and its log.
+import icons { Icon }
 import widgets/tabs
 import ./channel { Channel }
 import ./chart { Chart }
+import ./log { TrialLog }
+import ./logbook
+import ./notes { Inventions, Notes }
 import ./player
 
 pub view Margin() {
   <div class="margin">
+    <div class="side"><Notes/><Inventions/></div>
     <section class="waters" aria-label="The course">
       <tabs.Tabs
         id="channels"
@@ -14,9 +19,23 @@ pub view Margin() {
         selected={player.water}
         on.select={player.choose(value)}
       >
-        view label(water) { {water.title} }
+        view label(water) {
+          {water.title}
+          if logbook.entries(water).any(trial => trial.is_home()) {
+            <span class="won" role="img" aria-label="(rowed home)"><Icon name={icons.flag}/></span>
+          }
+        }
       </tabs.Tabs>
       <tabs.Panel id="channels" class="plot"><Chart/></tabs.Panel>
     </section>
+    <div class="side"><TrialLog/><Key/></div>
   </div>
+}
+
+view Key() {
+  <ul class="key" aria-label="Key to the chart">
+    <li class="dots">"where this rhythm will go"</li>
+    <li class="pen">"this trial, with a tick for each stroke"</li>
+    <li class="lead">"earlier trials"</li>
+  </ul>
 }

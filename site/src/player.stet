@@ -3,6 +3,8 @@
 import browser
 import sound
 import ./channel { Channel }
+import ./entry { Entry }
+import ./logbook
 import ./pulse { Pace }
 import ./score
 import ./sequencer { Beat, Event, Orders, Sequencer }
@@ -140,12 +142,20 @@ fn follow(events: [Event]) {
 // This is the one place where a stroke is shown and the hull is moved.
 fn row(beat: Beat) {
   if @run.is_over() { begin_trial() }
+  was_open = @run.verdict == :open
   @run.row(beat.pair)
+  if was_open and @run.verdict != :open { log_trial() }
+
   @ringing.push(beat)
   if @ringing.size > splash_steps { _ = @ringing.remove(0) }
 }
 
-fn begin_trial() { @run = Trial(@water) }
+fn begin_trial() {
+  if @run.verdict == :open { log_trial() }
+  @run = Trial(@water)
+}
+
+fn log_trial() { logbook.note(@run.channel, Entry(@run, score.plan)) }
 
 // The pen and the pulse are always on the same step.
 tested claim if @ringing.last() is some(beat) {

@@ -41,6 +41,11 @@ pub fn ticks(rowed: [Pair], hulls: [Hull], stroke: Stroke) -> Text {
 // The square of the world that the chart shows.
 pub data Frame { center: Point, size: Int }
 
+pub fn Frame.view_box(self) -> Text {
+  corner = Point { x: @center.x - @size / 2, y: @center.y + @size / 2 }
+  "{place(corner)} {size_of(@size)} {size_of(@size)}"
+}
+
 const margin = length * 12 / 10
 
 pub fn frame_around(points: [Point]) -> Frame {

@@ -1,8 +1,9 @@
 // The rhythm that's being written, and every way to change it.
 import extra/undo
+import ./inventions
 import ./rhythm { Meter, Rhythm, Rower, Seat, Spacing, Stroke, seat_count }
 
-pub var plan = Rhythm("P..dP.d.P..dS...", "P.d.P..dP.d.S.d.")
+pub var plan = inventions.first_light
 pub var history = undo.History<Rhythm>.new()
 
 // With no brush, a click takes a rower on to the next stroke.

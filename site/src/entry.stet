@@ -1,0 +1,74 @@
+// What the logbook keeps of a trial, and which trials it keeps.
+import json { Json }
+import ./compass { length }
+import ./hull
+import ./rhythm { Pair, Rhythm, seat_count }
+import ./trial { Trial, Verdict, max_loops }
+
+// More pencil lines than this would hide each other.
+pub const most_entries = 7
+
+// `rowed` has the steps that were heard, up to the verdict. `rhythm` is the last loop of them.
+pub data Entry { key number: Int, rhythm: Rhythm, rowed: List<Pair>, verdict: Verdict }
+pub Entry is Json
+
+// The seats that a short trial never reached are filled in from `plan`.
+pub fn Entry.new(run: Trial, take plan: Rhythm) -> Entry {
+  rowed = run.rowed[..run.judged_steps()]
+  for step, pair in rowed {
+    plan.left[step % seat_count] = pair.left
+    plan.right[step % seat_count] = pair.right
+  }
+
+  Entry { number: 0, rhythm: plan, rowed, verdict: run.verdict }
+}
+
+pub fn Entry.is_home(self) -> Bool { @verdict is :home(_) }
+
+pub fn Entry.was_edited(self) -> Bool { @rowed != @rhythm.repeated(@rowed.size) }
+
+pub fn Entry.outcome(self) -> Str {
+  match @verdict {
+    :home(_) => "home"
+    :aground(_, _) => "aground"
+    :open if @rowed.size < max_loops * seat_count => "called off"
+    :open => "rowed out"
+  }
+}
+
+// A false start isn't worth a line, and nor is a loop that's only going over an earlier one.
+pub fn is_news(entries: [Entry], entry: Entry) -> Bool {
+  is_false_start = entry.verdict == :open and entry.rowed.sum(hull.push_of) < length
+  not is_false_start and not entries.any(earlier => {
+    earlier.rowed.size >= entry.rowed.size and earlier.rowed[..entry.rowed.size] == entry.rowed
+  })
+}
+
+// The position of the trial that got home in the fewest steps. A tie goes to the earlier one.
+pub fn best_of(entries: [Entry]) -> Size? {
+  claim match result {
+    none => every entry in entries { not entry.is_home() }
+    some(best) => best < entries.size and entries[best].is_home() and every entry in entries {
+      not entry.is_home() or entries[best].rowed.size <= entry.rowed.size
+    }
+  }
+
+  fewest = try entries.filter(entry => entry.is_home()).map(entry => entry.rowed.size).min()
+  entries.find_where(entry => entry.is_home() and entry.rowed.size == fewest)
+}
+
+// Numbers the entry and adds it. To make room, the oldest one goes, unless it's the best.
+pub fn file(edit entries: List<Entry>, take entry: Entry) {
+  claim entries.size > 0 and entries[entries.size - 1].rowed == old entry.rowed
+  claim entries.size <= max(old entries.size, most_entries)
+
+  // Nobody loses their record.
+  claim if best_of(old entries) is some(best) { entries.has((old entries)[best]) }
+
+  entry.number = (entries.last()?.number else 0) + 1
+  if entries.size >= most_entries {
+    _ = entries.remove(if best_of(entries) == 0 { 1 } else { 0 })
+  }
+
+  entries.push(entry)
+}

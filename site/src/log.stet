@@ -1,0 +1,88 @@
+// The table of this channel's earlier trials.
+import fields
+import extra/data_table
+import widgets/dialog
+import ./entry { Entry }
+import ./logbook
+import ./player
+import ./score
+
+pub data Line { number: Int, outcome: Text, steps: Int }
+pub Line is fields.Fields
+
+live entries = logbook.entries(player.water)
+live best = entry.best_of(@entries).map(at => @entries[at].number)
+
+fn line_of(trial: Entry) -> Line {
+  Line { number: trial.number, outcome: trial.outcome(), steps: trial.rowed.size }
+}
+
+action ask_to_rub_out() {
+  skip if running
+
+  water = player.water
+  if await dialog.confirm(
+    "Rub out every trial on {water.title}?",
+    accept: "Rub them out",
+    is_destructive: true,
+  ) {
+    logbook.rub_out(water)
+  }
+}
+
+fn load(trial: Entry) {
+  score.write(trial.rhythm)
+  player.restart()
+}
+
+pub view TrialLog() {
+  live columns = [
+    data_table.column("number", "No."),
+    data_table.column("outcome", "Outcome"),
+    data_table.column("steps", "Steps", numeric: true),
+    data_table.actions_column("Its rhythm"),
+  ]
+  live table = data_table.table(@entries.reversed().map(line_of), line => "{line.number}", @columns)
+
+  <section class="log" aria-label="Earlier trials">
+    <header>
+      <h2>"Earlier trials"</h2>
+      if not @entries.is_empty() {
+        <button class="ghost small" on.click={ask_to_rub_out()}>"Rub out"</button>
+      }
+    </header>
+    if @entries.is_empty() {
+      <p>"None here yet. Press Row, and each new course will stay on the chart in pencil."</p>
+    } else {
+      <data_table.Table table={@table} label="Trials on {player.water.title}" cards={false}>
+        view row(index, row) {
+          <data_table.TableRow
+            table={@table}
+            index={index}
+            row={row}
+            cell={Cell}
+            on.pointerenter={logbook.point_at(row.record.number)}
+            on.pointerleave={logbook.point_at(none)}
+          />
+        }
+      </data_table.Table>
+    }
+  </section>
+}
+
+view Cell(line: Line, field: Text) {
+  trial = @entries.first_where(it => it.number == line.number) else return
+
+  match field {
+    "number" => "{line.number}"
+    "outcome" => {
+      <span class.home={trial.is_home()}>{line.outcome}</span>
+      if @best == line.number { " " <mark>"best"</mark> }
+      if trial.was_edited() { " " <small>"edited on the way"</small> }
+    }
+    "steps" => "{line.steps}"
+    else => <button class="link" aria-label="Load trial {line.number}" on.click={load(trial)}>
+      "Load"
+    </button>
+  }
+}

@@ -1,0 +1,107 @@
+import test_tabs { BrowserTab, css, open_blank_tab, wait }
+import ./helpers { NoSpeakers, marks, open_page, points_of, row_for, rower_at, step }
+import ./speakers { Speakers }
+
+with test_tabs, Speakers = NoSpeakers {}
+
+fn lines(tab: BrowserTab) -> List<Text> { tab.texts(css(".log tbody tr")) }
+
+fn call_off(tab: BrowserTab) {
+  tab.click("Pause")
+  tab.click("Restart")
+  wait(step)
+}
+
+test "a trial is left in pencil once, however often it's rowed, and outlasts a reload" {
+  tab = open_page()
+  course = points_of(tab, ".forecast .judged")
+  row_for(tab, 160)
+  expect tab.texts(css(".stamp")) == ["Aground"]
+  tab.reload()
+  expect lines(tab) == ["1 aground 54 Load"] and course.size == 55
+  tab.click("Swap sides")
+  expect points_of(tab, ".pencil .line") == course
+}
+
+// Even Keel has pushed 8.7 lengths by step 91, and 0.2 of that is still to come a step later.
+test "getting home is stamped, logged and flagged, on that channel alone" {
+  tab = open_page()
+  tab.click("Long Reach")
+  tab.click("Even Keel")
+  row_for(tab, 91)
+  expect tab.count(css(".stamp, .won")) == 0
+  wait(step)
+  expect tab.texts(css(".stamp")) == ["Home in 92"]
+  expect lines(tab) == ["1 home best 92 Load"]
+  expect tab.count(css(".won")) == 1 and tab.count(css("[aria-selected=true] .won")) == 1
+
+  tab.click("The Eel")
+  wait(step)
+  expect lines(tab) == [] and tab.count(css(".pencil")) == 0
+}
+
+test "the pencil keeps what was really rowed, when the rhythm was edited on the way" {
+  tab = open_page()
+  tab.click("Open Lake")
+  row_for(tab, 30)
+  tab.click("Swap sides")
+  expect tab.is_visible(css(".strayed"))
+  wait(step * 30)
+  inked = points_of(tab, ".ink .line")
+  call_off(tab)
+  expect lines(tab) == ["1 called off edited on the way 60 Load"]
+  expect points_of(tab, ".pencil .line") == inked and not tab.is_visible(css(".strayed"))
+}
+
+test "a trial that's left for another channel is logged where it was rowed" {
+  tab = open_page()
+  row_for(tab, 20)
+  tab.click("Pause")
+  tab.click("The Eel")
+  wait(step)
+  expect lines(tab) == []
+  tab.click("Coconut Bend")
+  expect lines(tab) == ["1 called off 20 Load"]
+}
+
+test "a trial can be pointed at, and its rhythm loaded" {
+  tab = open_page()
+  for name in ["Even Keel", "Rain on Tin"] {
+    tab.click(name)
+    row_for(tab, 20)
+    call_off(tab)
+  }
+
+  tab.hover("Load trial 1")
+  expect tab.texts(css(".pencil.pointed text")) == ["1"]
+  tab.click("Load trial 1")
+  expect marks(tab, "left", 8) == "P.d.P.dd"
+}
+
+test "rubbing out asks first" {
+  tab = open_page()
+  row_for(tab, 20)
+  call_off(tab)
+  tab.click("Rub out")
+  tab.click("Cancel")
+  expect tab.count(css(".pencil")) == 1
+  tab.click("Rub out")
+  tab.click("Rub them out")
+  expect tab.count(css(".pencil")) == 0
+}
+
+test "two tabs that row at the same time share one book" {
+  (first, second) = (open_page(), open_page())
+  second.click("Even Keel")
+  first.click("Row")
+  row_for(second, 60)
+  expect lines(first) == ["2 aground 54 Load", "1 aground 46 Load"]
+  expect lines(second) == lines(first)
+}
+
+test "a damaged book doesn't stop the page" {
+  tab = open_blank_tab()
+  tab.store(:local, "logbook", `{"pages":[["bend",[{"number":1,"rhythm":{"left":[]}}]]]}`)
+  tab.visit("/")
+  expect lines(tab) == [] and tab.is_visible("Row")
+}

@@ -1,0 +1,51 @@
+// The notes beside the chart, and the rhythms to start from.
+import ./inventions { Invention }
+import ./player
+import ./plot
+import ./remarks
+import ./score
+import ./trial
+
+pub view Notes() {
+  <section class="notes" aria-label="Notes">
+    <h2>{player.water.title}</h2>
+    <p>{remarks.advice(player.water)}</p>
+    <div
+      class="outlook"
+      role="status"
+      class.home={player.forecast.verdict is :home(_)}
+      class.aground={player.forecast.verdict is :aground(_, _)}
+    >
+      <p><strong>{remarks.outlook(player.forecast)}</strong></p>
+      <p>{remarks.each_loop(score.plan)}</p>
+    </div>
+    <p class="aside">
+      "A stroke swings the bow away from its own side: a dip by 3°, a pull by 6° and a shout by 9°. A pull pushes hardest."
+    </p>
+  </section>
+}
+
+pub view Inventions() {
+  <section class="inventions" aria-label="Invented rhythms">
+    <h2>"Invented rhythms"</h2>
+    <div class="shelf">
+      for invention in inventions.all { <Sketch invention={invention}/> }
+    </div>
+    <p class="aside">"Made up here. None is a traditional boat song."</p>
+  </section>
+}
+
+// Each one shows the course that it draws on open water.
+view Sketch(invention: Invention) {
+  live hulls = trial.forecast(:lake, invention.rhythm).hulls
+  live frame = plot.frame_around(@hulls.map(hull => hull.at))
+
+  <button
+    class="ghost"
+    aria-pressed={score.plan == invention.rhythm}
+    on.click={score.write(invention.rhythm)}
+  >
+    <svg viewBox={@frame.view_box()} aria-hidden="true"><path d={plot.track(@hulls)}/></svg>
+    {invention.name}
+  </button>
+}

@@ -1,0 +1,28 @@
+import test_tabs { css }
+import ./helpers { marks, open_page, points_of, rower_at }
+
+with test_tabs
+
+// The left has 9 pulls, 9 dips and 3 shouts, and the right has three more dips.
+test "the notes follow the rhythm" {
+  tab = open_page()
+  expect tab.has_text(css(".outlook"), "This one hits the right bank in loop 2")
+  expect tab.is_visible("Each loop goes 4.35 lengths and turns 9° left.")
+
+  tab.click("shout")
+  for seat in [2, 18, 34] { tab.click(rower_at("right", seat)) }
+  expect tab.has_text(css(".outlook"), "This one gets home")
+  expect tab.is_visible("Each loop goes 4.65 lengths and turns 36° left.")
+
+  tab.click("Clear the boat")
+  expect tab.is_visible("Nobody is rowing. Click a rower.")
+}
+
+test "an invention is put on the boat, and can be undone" {
+  tab = open_page()
+  tab.click("Even Keel")
+  expect marks(tab, "left", 8) == "P.d.P.dd"
+  expect points_of(tab, ".forecast .judged").all(((x, _)) => x == 0.0)
+  tab.click("Undo")
+  expect marks(tab, "left", 8) == "P..dP.d."
+}
