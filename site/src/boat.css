@@ -1,7 +1,8 @@
-.berth { padding-bottom: 1.1rem }
+.berth { padding: 0.3rem 0 1.1rem }
 
 /* The woodwork is drawn 1280 by 140, and has room for 48 benches of 21 from x = 136. */
 .boat { position: relative; aspect-ratio: 1280 / 140; user-select: none; -webkit-user-select: none }
+.boat { transition: rotate linear }
 .crew { position: absolute; inset: 0 10.625%; display: flex }
 .bench { position: relative; flex: 1; min-width: 0; display: grid; grid-template: 50% 50% / 100% }
 
@@ -29,7 +30,7 @@
 .thump-heavy .block { width: 55%; height: 4.5%; background: var(--highlighter) }
 .thump-heavy .count { font-weight: bold; color: var(--ink) }
 
-.caption { position: absolute; right: 90.5%; margin: 0; text-align: right; font-style: italic; line-height: 1.05; color: var(--pencil) }
+.caption { position: absolute; left: 0; margin: 0; font-style: italic; line-height: 1.05; color: var(--pencil) }
 .caption.right { top: 1% }
 .caption.left { bottom: 1% }
 
@@ -38,3 +39,7 @@
 .bench.pulse { background-color: rgb(247 207 61 / 0.6); transition: none }
 .block { transition: scale 350ms }
 .pulse .block { scale: 2.4; transition: none }
+
+@media (prefers-reduced-motion: reduce) {
+  .boat { rotate: none !important }
+}

@@ -4,11 +4,16 @@ import ./rhythm { Pair, Rower, Seat, Stroke, seat_count }
 import ./rower { Figure }
 import ./score
 import ./sequencer { thump_at }
+import ./wash { Wash }
 import ./woodwork { Woodwork }
 
 pub view Boat() {
+  // The bow leans into a turn, but only so far that no rower moves out from under the pointer.
+  live yaw = F64(player.run.hull().spin) / 5000.0
+
   <section class="berth" aria-label="The boat">
-    <div class="boat">
+    <div class="boat" style.rotate="{@yaw}deg" style.transition-duration="{player.glide_ms}ms">
+      <Wash/>
       <Woodwork/>
       <p class="caption right">"right side," <br/> "right ear"</p>
       <p class="caption left">"left side," <br/> "left ear"</p>

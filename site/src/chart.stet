@@ -8,6 +8,7 @@ import ./logbook
 import ./player
 import ./plot
 import ./rhythm { Stroke }
+import ./scenery { Scenery }
 import ./score
 import ./trial { Trial }
 
@@ -30,6 +31,7 @@ pub view Chart() {
       <svg viewBox="-500 -500 1000 1000" role="img" aria-label="The course on {player.water.title}">
         <g class="world" style.transform="scale({@scale}) translate({@center.0}px, {@center.1}px)">
           <Water water={player.water}/>
+          <Scenery water={player.water}/>
           for entry in @earlier { <Pencil trial={entry}/> }
           <Forecast trial={player.forecast}/>
           <Ink trial={player.run}/>
@@ -106,15 +108,12 @@ view Cross(at: Point) {
   <path class="cross" d="M{plot.place(at)}m-13 -13l26 26m0 -26l-26 26"/>
 }
 
-// It glides from each step to the next, except when it's put back on the start line.
 view LittleBoat(hull: Hull) {
-  live step_ms = if player.run.rowed.size > 1 { 60_000 / player.pace } else { 0 }
-
   <g
     class="little-boat"
     style.translate="{plot.size_of(hull.at.x)}px {plot.size_of(-hull.at.y)}px"
     style.rotate="{F64(hull.heading) / F64(degree)}deg"
-    style.transition-duration="{@step_ms}ms"
+    style.transition-duration="{player.glide_ms}ms"
   >
     <path d="M0 -52Q10 -20 8 22L3 42L6 47L0 54L-6 47L-3 42L-8 22Q-10 -20 0 -52Z"/>
     <path class="benches" d="M0 -22V28"/>

@@ -27,6 +27,9 @@ pub live forecast = trial.forecast(@water, score.plan)
 // The last few beats that were heard, oldest first.
 pub var ringing: List<Beat> = []
 
+// How long a drawing of the boat takes to glide to the next step. It jumps back to the start line.
+pub live glide_ms = if @run.rowed.size > 1 { 60_000 / @pace } else { 0 }
+
 pub var has_no_sound = false
 
 var restarts = 0

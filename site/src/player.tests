@@ -67,3 +67,13 @@ test "the pace is what the slider says" {
   wait(5100ms)
   expect pulse_of(tab) == "rower-left-21"
 }
+
+test "the water slides past as the boat is pushed, and the bow swings away from a stroke" {
+  tab = open_page()
+  tab.right_click(rower_at("right", 1))
+  row_for(tab, 1)
+
+  // A quarter of one pull is 3.7 on the chart, and the water here moves three times as far.
+  expect (tab.attribute(css(".wash"), "style") else "").contains(" -11.1")
+  expect (tab.attribute(css(".boat"), "style") else "").contains("rotate: 0.09deg")
+}

@@ -39,6 +39,8 @@ pub fn Trial.new(water: Channel) -> Trial { Trial { channel: water } }
 
 pub fn Trial.hull(self) -> Hull { @hulls[@rowed.size] }
 
+pub fn Trial.distance(self) -> Int { @rowed.sum(hull.push_of) - @hull().glide }
+
 // The pen goes on after the verdict, even over the land, since every stroke moves the hull.
 pub fn Trial.row(edit self, pair: Pair) {
   claim @rowed == old @rowed + [pair] and @channel == old @channel
