@@ -1,6 +1,7 @@
 import widgets/dialog
 import widgets/tooltips
 import ./boat { Boat }
+import ./commands
 import ./margin { Margin }
 import ./player
 import ./speakers { BrowserSpeakers, Speakers }
@@ -10,7 +11,7 @@ import ./transport { Transport }
 with Speakers = BrowserSpeakers {}
 
 view Page() {
-  <main>
+  <main on.keydown={commands.press(event)}>
     <header>
       <hgroup>
         <h1>"Snake Boat Rhythm Trials"</h1>
@@ -28,6 +29,7 @@ view Page() {
     <Boat/>
     <Toolbar/>
     <Margin/>
+    <commands.Help/>
     <tooltips.Tooltips/>
     <dialog.ConfirmDialog/>
   </main>

@@ -1,4 +1,5 @@
 // The boat, which is the sequencer. Its bow is on the left, so the crew's right side is at the top.
+import ./cursor
 import ./player
 import ./rhythm { Pair, Rower, Seat, Stroke, seat_count }
 import ./rower { Figure }
@@ -50,9 +51,12 @@ view RowerButton(place: Rower, heard: Stroke) {
   }
 
   <button
-    id="rower-{place.side.name}-{place.seat + 1}"
+    id={cursor.id_of(place)}
     class="plain rower {place.side.name}"
     aria-label="Seat {place.seat + 1}, {place.side.name}: {@stroke.label}"
+    tabindex={if cursor.at == place { 0 } else { -1 }}
+    on.focus={cursor.rest_on(place)}
+    on.keydown={cursor.press(event)}
     on.pointerdown={press(event)}
     on.pointerenter={score.drag_to(place.seat)}
     on.click={if event.click_count == 0 or not @is_mouse { score.click(place) }}

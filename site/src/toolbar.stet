@@ -1,5 +1,6 @@
 // The tools for writing a rhythm, in a row below the boat.
 import icons { Icon }
+import ./commands
 import ./rhythm { Meter, Stroke, seat_count }
 import ./rower { Mark }
 import ./score
@@ -24,6 +25,9 @@ pub view Toolbar() {
       </Tool>
       <Tool label="Redo" disabled={not score.history.can_redo()} on.click={score.redo_edit()}>
         <Icon name={icons.redo_2}/>
+      </Tool>
+      <Tool label="Help" on.click={commands.show_help()}>
+        <Icon name={icons.circle_question_mark}/>
       </Tool>
     </div>
   </div>

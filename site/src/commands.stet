@@ -1,0 +1,59 @@
+// The keyboard's shortcuts, and the help that lists them.
+import widgets/dialog
+import widgets/shortcuts { Command }
+import ./player
+import ./score
+
+type Id = play | restart | swap | to_bow | to_stern | undo | redo | help
+
+live commands: List<Command<Id>> = [
+  Command { id: Id.play, label: "Row or pause", keys: "space" },
+  Command { id: Id.restart, label: "Back to the start line", keys: "r" },
+  Command { id: Id.swap, label: "Swap sides", keys: "x" },
+  Command { id: Id.to_bow, label: "Shift to the bow", keys: "[" },
+  Command { id: Id.to_stern, label: "Shift to the stern", keys: "]" },
+  Command { id: Id.undo, label: "Undo", keys: "mod+z" },
+  Command { id: Id.redo, label: "Redo", keys: "mod+shift+z" },
+  Command { id: Id.help, label: "This help", keys: "?" },
+]
+
+var listener = shortcuts.Listener()
+var shows_help = false
+
+pub fn show_help() { @shows_help = true }
+
+pub fn press(key: KeyEvent) {
+  match @listener.press(key, @commands) else return {
+    :play | :restart | :swap if key.repeat => {}
+    :play => player.play_or_pause()
+    :restart => player.restart()
+    :swap => score.swap_sides()
+    :to_bow => score.shift_to_bow()
+    :to_stern => score.shift_to_stern()
+    :undo => score.undo_edit()
+    :redo => score.redo_edit()
+    :help => show_help()
+  }
+}
+
+pub view Help() {
+  if not @shows_help { return }
+  <dialog.Dialog aria-label="How to row" on.close={@shows_help = false}>
+    <div class="stack">
+      <header class="row">
+        <h2>"How to row"</h2>
+        <button class="end" on.click={@shows_help = false}>"Close"</button>
+      </header>
+      <p>
+        "Each pair of rowers is one step of the loop. Click a rower to give them a stroke, drag to give it to several, or right-click to rest them."
+      </p>
+      <p>
+        "Keep the pen's line off the banks, and cross the red line within six loops. Fewer steps is better, and the pace makes no difference to the course."
+      </p>
+      <p>
+        "On the boat, the arrow keys move between rowers, and Enter clicks one. Type D, P, S or a full stop to write a dip, a pull, a shout or a rest."
+      </p>
+      <shortcuts.Sheet commands={@commands}/>
+    </div>
+  </dialog.Dialog>
+}

@@ -1,0 +1,49 @@
+import test_tabs { css, role, wait }
+import ./helpers { NoSpeakers, marks, open_page, pulse_of, rower_at, step }
+import ./speakers { Speakers }
+
+with test_tabs, Speakers = NoSpeakers {}
+
+test "a rhythm can be typed, and the arrows move about the boat" {
+  tab = open_page()
+  tab.focus(rower_at("right", 1))
+  for key in ["s", "d", ".", "p", "down", "left", "enter", "home", "left"] { tab.press(key) }
+  expect marks(tab, "right", 4) == "Sd.P" and marks(tab, "left", 4) == "P..P"
+  expect tab.is_focused(rower_at("left", 48))
+  expect tab.attribute(css(".rower[tabindex='0']"), "id") == "rower-left-48"
+}
+
+test "Space rows without clicking the rower that has the focus, even if it's held" {
+  tab = open_page()
+  tab.click(rower_at("left", 2))
+  tab.key_down("space")
+  tab.key_repeat("space")
+  tab.key_up("space")
+  wait(step * 5 / 2)
+  expect pulse_of(tab) == "rower-left-3" and marks(tab, "left", 2) == "Pd"
+}
+
+test "the shortcuts do what the help says" {
+  tab = open_page()
+  for (key, left) in [
+    ("x", "P.d."), ("[", ".d.P"), ("]", "P.d."), ("ctrl+z", ".d.P"), ("ctrl+shift+z", "P.d."),
+  ] {
+    tab.press(key)
+    expect marks(tab, "left", 4) == left
+  }
+
+  tab.press("?")
+  expect tab.has_text(role(:dialog), "Row or pause")
+  tab.click("Close")
+  expect not tab.is_visible(role(:dialog))
+}
+
+test "undoing in the middle of a drag ends the drag" {
+  tab = open_page()
+  tab.hover(rower_at("left", 2))
+  tab.pointer_down()
+  tab.press("ctrl+z")
+  tab.hover(rower_at("left", 6))
+  tab.pointer_up()
+  expect marks(tab, "left", 6) == "P..dP."
+}
