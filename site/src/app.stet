@@ -1,4 +1,5 @@
 import widgets/dialog
+import widgets/toasts
 import widgets/tooltips
 import ./boat { Boat }
 import ./commands
@@ -30,6 +31,7 @@ view Page() {
     <Toolbar/>
     <Margin/>
     <commands.Help/>
+    <toasts.ToastList/>
     <tooltips.Tooltips/>
     <dialog.ConfirmDialog/>
   </main>

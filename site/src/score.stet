@@ -18,6 +18,9 @@ var drag: Drag? = none
 pub fn set_brush(chosen: Stroke?) { @brush = chosen }
 pub fn set_spacing(chosen: Spacing) { @spacing = chosen }
 
+// Takes up the rhythm from an earlier visit, which isn't a step to undo.
+pub fn resume(take last: Rhythm) { @plan = last }
+
 // Replaces the rhythm, as a step that can be undone.
 pub fn write(take next: Rhythm) {
   @drag = none

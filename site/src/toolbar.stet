@@ -1,6 +1,7 @@
 // The tools for writing a rhythm, in a row below the boat.
 import icons { Icon }
 import ./commands
+import ./keeping
 import ./rhythm { Meter, Stroke, seat_count }
 import ./rower { Mark }
 import ./score
@@ -26,6 +27,7 @@ pub view Toolbar() {
       <Tool label="Redo" disabled={not score.history.can_redo()} on.click={score.redo_edit()}>
         <Icon name={icons.redo_2}/>
       </Tool>
+      <Tool label="Copy a link" on.click={keeping.copy_link()}><Icon name={icons.link}/></Tool>
       <Tool label="Help" on.click={commands.show_help()}>
         <Icon name={icons.circle_question_mark}/>
       </Tool>

@@ -1,0 +1,62 @@
+// Keeps the rhythm for the next visit, and passes it to other people in a link.
+import browser
+import router
+import storage
+import widgets/toasts
+import ./player
+import ./score
+import ./setup { Setup }
+
+live current = Setup { water: player.water, plan: score.plan, pace: player.pace }
+live saved = storage.slot<Setup?>("setup", none)
+
+// A tab reads this only as it opens, so that another tab's edits never change what it's playing.
+task keep {
+  if @saved.value is some(last) {
+    score.resume(last.plan)
+    adopt(last)
+  }
+
+  follow_links()
+  loop {
+    kept = @current
+    await until @current != kept
+    @saved.set(@current)
+  }
+}
+
+// The code is taken off the address once it's read, or a reload would undo any later edits.
+action follow_links() {
+  skip if running
+
+  loop {
+    await until not router.fragment().is_empty()
+    match Setup.read(router.fragment()) {
+      some(linked) => {
+        adopt(linked)
+        @saved.set(linked)
+      }
+      none => toasts.show("That link's rhythm couldn't be read.", kind: :error)
+    }
+
+    router.replace("/")
+    await until router.fragment().is_empty()
+  }
+}
+
+fn adopt(chosen: Setup) {
+  score.write(chosen.plan)
+  player.set_pace(chosen.pace)
+  player.choose(chosen.water)
+}
+
+pub action copy_link() {
+  skip if running
+
+  link = "{window.location.origin}/#{@current.code()}"
+  if await Clipboard.write(link) {
+    toasts.show("Copied a link to this rhythm.", kind: :success)
+  } else {
+    toasts.show("This browser wouldn't copy the link.", kind: :error)
+  }
+}
