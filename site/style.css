@@ -15,6 +15,8 @@
   --shout: #c43d25;
 
   --background: var(--paper);
+  --card: var(--paper);
+  --popover: var(--paper);
   --foreground: var(--ink);
   --radius: 3px;
   --font-size: 15px;

@@ -43,3 +43,13 @@
 @media (prefers-reduced-motion: reduce) {
   .boat { rotate: none !important }
 }
+
+/* A quarter turn puts the bow at the top, and the crew's right on the reader's right. */
+@media (max-width: 860px) {
+  .berth { --span: calc(var(--beam) * 1280 / 140); position: relative; height: var(--span); padding: 0; overflow: clip }
+  .upright { position: absolute; left: 100%; width: var(--span); rotate: 90deg; transform-origin: 0 0 }
+  .caption { rotate: -90deg; font-size: 0.8rem; text-align: center }
+  .caption.right { top: 12% }
+  .caption.left { bottom: 12% }
+  .count { display: none }
+}

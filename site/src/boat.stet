@@ -9,20 +9,24 @@ import ./wash { Wash }
 import ./woodwork { Woodwork }
 
 pub view Boat() {
+  <section class="berth" aria-label="The boat">
+    <div class="upright"><Vessel/></div>
+  </section>
+}
+
+view Vessel() {
   // The bow leans into a turn, but only so far that no rower moves out from under the pointer.
   live yaw = F64(player.run.hull().spin) / 5000.0
 
-  <section class="berth" aria-label="The boat">
-    <div class="boat" style.rotate="{@yaw}deg" style.transition-duration="{player.glide_ms}ms">
-      <Wash/>
-      <Woodwork/>
-      <p class="caption right">"right side," <br/> "right ear"</p>
-      <p class="caption left">"left side," <br/> "left ear"</p>
-      <div class="crew">
-        for seat in 0..seat_count { <Bench seat={seat}/> }
-      </div>
+  <div class="boat" style.rotate="{@yaw}deg" style.transition-duration="{player.glide_ms}ms">
+    <Wash/>
+    <Woodwork/>
+    <p class="caption right">"right side," <br/> "right ear"</p>
+    <p class="caption left">"left side," <br/> "left ear"</p>
+    <div class="crew">
+      for seat in 0..seat_count { <Bench seat={seat}/> }
     </div>
-  </section>
+  </div>
 }
 
 view Bench(seat: Seat) {

@@ -66,3 +66,11 @@ path { fill: none; stroke-linecap: round; stroke-linejoin: round }
   font-style: italic;
   line-height: 1.2;
 }
+
+@media (max-width: 500px) {
+  .stamp, .stamp.home { top: 0.7rem; right: 0.5rem; font-size: 0.9rem }
+  .strayed { max-width: 70%; padding: 0.1rem 0.3rem; font-size: 0.7rem }
+
+  /* The zoom's buttons would cover the start line, and a pinch does their job. */
+  .chart :global(button) { display: none }
+}

@@ -20,11 +20,13 @@ pub fn press(key: KeyEvent) {
   Window.focus(id_of(next))
 }
 
+// The arrows go by how the boat lies, and boat.css stands it upright on a narrow screen.
 fn neighbor(key: Str) -> Rower? {
-  match key {
-    "ArrowUp" => Rower { ..@at, side: :right }
-    "ArrowDown" => Rower { ..@at, side: :left }
-    else => along(try list_keys.move_for(key, :row))
+  is_upright = Window.matches_media("(max-width: 860px)")
+  match (key, is_upright) {
+    ("ArrowUp", false) | ("ArrowRight", true) => Rower { ..@at, side: :right }
+    ("ArrowDown", false) | ("ArrowLeft", true) => Rower { ..@at, side: :left }
+    else => along(try list_keys.move_for(key, if is_upright { :column } else { :row }))
   }
 }
 

@@ -12,3 +12,7 @@ p { margin: 0; line-height: 1.3 }
 .shelf button { display: grid; justify-items: center; gap: 0; height: auto; padding: 0.2rem 0; font-size: 0.88rem; font-weight: normal }
 .shelf svg { width: 3rem; height: 3rem }
 .shelf path { fill: none; stroke: var(--ink); stroke-width: 1.4; vector-effect: non-scaling-stroke }
+
+@media (max-width: 500px) {
+  .shelf { grid-template-columns: repeat(2, minmax(0, 1fr)) }
+}

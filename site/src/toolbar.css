@@ -2,3 +2,10 @@
 .group { display: flex; align-items: center; gap: 0.25rem }
 .sample { flex: none; width: 1.2rem; height: 1.3rem }
 select { width: auto }
+
+@media (max-width: 860px) {
+  .group { flex: auto; flex-wrap: wrap; justify-content: space-between; gap: 0.15rem }
+  button { gap: 0.2rem; padding-inline: 0.35rem; font-size: 0.88rem }
+  button.icon { width: 2.1rem; min-width: 0 }
+  select { flex: 1 }
+}

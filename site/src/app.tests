@@ -1,0 +1,39 @@
+import test_tabs { css, open_blank_tab, open_tab }
+import ./helpers { NoSpeakers, marks, row_for, rower_at }
+
+with test_tabs, Speakers = NoSpeakers {}
+
+test "the page fits its window" {
+  tab = open_tab("/")
+  for width in [340, 390, 768, 900, 1280, 1920] {
+    tab.resize(width, 800)
+    expect not tab.overflows_horizontally(css("html"))
+  }
+}
+
+test "on a phone the boat runs down the page, and the chart stays in view" {
+  set_time_limit(120s)
+  tab = open_blank_tab()
+  tab.add_touch_screen()
+  tab.resize(390, 800)
+  tab.visit("/")
+  tab.tap(rower_at("left", 34))
+  expect marks(tab, "left", 36).ends_with("Pd.d")
+  expect tab.bounding_box(rower_at("left", 34)).x < tab.bounding_box(rower_at("right", 34)).x
+  expect 0.0 < tab.bounding_box(css(".chart")).y < 400.0
+
+  tab.press_in(rower_at("left", 34), "down")
+  tab.press("right")
+  expect tab.is_focused(rower_at("right", 35))
+
+  row_for(tab, 70)
+  expect tab.is_visible("Load trial 1") and not tab.overflows_horizontally(css(".margin"))
+}
+
+test "random use breaks nothing" {
+  set_time_limit(180s)
+  tab = open_tab("/")
+  tab.click("Row")
+  tab.run_random_steps(60)
+  expect tab.count(css(".rower")) == 96
+}
