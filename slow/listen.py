@@ -24,6 +24,21 @@ EDIT_AND_FREEZE = """(async () => {
   }
 })()"""
 
+# Restarts while the bow's first splash is still on the water, and counts the splashes that it makes.
+RESTART_EARLY = """(async () => {
+  let splashes = 0;
+  document.querySelector("#rower-left-1").addEventListener("animationstart", event => {
+    if (event.target.matches(".splash")) splashes++;
+  });
+  document.querySelector(".go").click();
+  while (!document.querySelector(".pulse #rower-left-3")) await new Promise(go => setTimeout(go, 10));
+  document.querySelector(".transport button").click();
+  await new Promise(go => setTimeout(go, 500));
+  return splashes;
+})()"""
+
+SWAP_SIDES = "[...document.querySelectorAll('button')].find(it => it.textContent == 'Swap sides').click()"
+
 
 class QuietHandler(http.server.SimpleHTTPRequestHandler):
     def log_message(self, *_):
@@ -59,11 +74,15 @@ def main():
         tab.call("Page.addScriptToEvaluateOnNewDocument", source=(HERE / "tape.js").read_text())
         plain = record(tab, address)
         edited = record(tab, address, during=EDIT_AND_FREEZE)
+        swapped = record(tab, address, before=SWAP_SIDES)
+        tab.visit(address)
+        assert tab.run(RESTART_EARLY) == 2, "a stroke after a restart was heard but not seen"
 
     # The page opens with a dip on the right of seat 3, and one on the left of seat 4.
     assert loudness(plain, "right", 3) > 2 * loudness(plain, "left", 3), "a right stroke is in the left ear"
     assert loudness(plain, "left", 4) > 2 * loudness(plain, "right", 4), "a left stroke is in the right ear"
     assert (edited["left"], edited["right"]) == (plain["left"], plain["right"]), "editing moved the beat"
+    assert (swapped["right"], swapped["left"]) == (plain["left"], plain["right"]), "a swap isn't a mirror"
 
     # Three seconds is 0.06 seconds into seat 21, and the speakers are about that far behind.
     for recording in (plain, edited):

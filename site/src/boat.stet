@@ -66,6 +66,6 @@ view RowerButton(place: Rower, heard: Stroke) {
     on.click={if event.click_count == 0 or not @is_mouse { score.click(place) }}
     on.contextmenu.prevent={score.give(place, :rest)}
   >
-    <Figure stroke={@stroke} heard={heard}/>
+    <Figure stroke={@stroke} heard={heard} key={player.restarts_heard}/>
   </button>
 }

@@ -27,6 +27,10 @@ pub live forecast = trial.forecast(@water, score.plan)
 // The last few beats that were heard, oldest first.
 pub var ringing: List<Beat> = []
 
+// The rowers are drawn afresh when this changes, or one who had only just rowed wouldn't splash
+// again.
+pub var restarts_heard = 0
+
 // How long a drawing of the boat takes to glide to the next step. It jumps back to the start line.
 pub live glide_ms = if @run.rowed.size > 1 { 60_000 / @pace } else { 0 }
 
@@ -135,6 +139,7 @@ fn follow(events: [Event]) {
     match event {
       :beat(beat) => row(beat)
       :restarted => {
+        @restarts_heard += 1
         @ringing.clear()
         begin_trial()
       }
