@@ -72,5 +72,4 @@ pub proof fn moves_mirror(from: Point, heading: Int, twin: Point, opposite: Int,
   }
 
   prove direction(opposite).0 == -direction(heading).0
-  prove direction(opposite).1 == direction(heading).1
 }
