@@ -47,3 +47,24 @@ test "another channel begins a new trial, but the same one doesn't" {
   expect tab.attribute(css(".water"), "stroke-width") == "160"
   expect tab.attribute(css(".finish"), "transform") == "translate(0 -850) rotate(0)"
 }
+
+// One pull on the left goes 0.15 lengths and turns 6 degrees, which takes it 0.009 to the right.
+// The chart rounds both distances down.
+test "the little boat moves and turns the way that the hull does" {
+  tab = open_page(address: "/#lake/fours/P{".".repeat(47)}/./480")
+  row_for(tab, 40)
+  style = tab.attribute(css(".little-boat"), "style") else ""
+  expect style.contains("translate: 0.8px -14.9px") and style.contains("rotate: 6deg")
+}
+
+test "every channel's start and finish are on the chart, and its water goes on past the line" {
+  tab = open_page()
+  for title in ["Coconut Bend", "Heron Point", "The Eel", "Paddy Corners", "Long Reach"] {
+    tab.click(title)
+    chart = tab.bounding_box(css(".chart"))
+    expect chart.overlaps(tab.bounding_box(css(".little-boat")))
+    expect tab.bounding_boxes(css(".finish circle")).all(buoy => chart.overlaps(buoy))
+  }
+
+  expect points_of(tab, ".water") == [(0.0, 6000.0), (0.0, 0.0), (0.0, -850.0), (0.0, -6850.0)]
+}

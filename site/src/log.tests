@@ -72,22 +72,31 @@ test "a trial can be pointed at, and its rhythm loaded" {
     call_off(tab)
   }
 
+  row_for(tab, 3)
   tab.hover("Load trial 1")
   expect tab.texts(css(".pencil.pointed text")) == ["1"]
   tab.click("Load trial 1")
   expect marks(tab, "left", 8) == "P.d.P.dd"
+  wait(step / 2)
+  expect points_of(tab, ".ink .line").size == 2
 }
 
-test "rubbing out asks first" {
+test "rubbing out asks first, and leaves the other channels alone" {
   tab = open_page()
-  row_for(tab, 20)
-  call_off(tab)
+  for title in ["Open Lake", "Long Reach"] {
+    tab.click(title)
+    row_for(tab, 20)
+    call_off(tab)
+  }
+
   tab.click("Rub out")
   tab.click("Cancel")
   expect tab.count(css(".pencil")) == 1
   tab.click("Rub out")
   tab.click("Rub them out")
   expect tab.count(css(".pencil")) == 0
+  tab.click("Open Lake")
+  expect tab.count(css(".pencil")) == 1
 }
 
 test "two tabs that row at the same time share one book" {
