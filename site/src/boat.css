@@ -26,11 +26,25 @@
   pointer-events: none;
 }
 
-.count { position: absolute; top: 100%; width: 100%; text-align: center; font-size: 0.75rem; color: var(--pencil) }
+.count {
+  position: absolute;
+  top: 100%;
+  width: 100%;
+  text-align: center;
+  font-size: 0.75rem;
+  color: var(--pencil);
+}
 .thump-heavy .block { width: 55%; height: 4.5%; background: var(--highlighter) }
 .thump-heavy .count { font-weight: bold; color: var(--ink) }
 
-.caption { position: absolute; left: 0; margin: 0; font-style: italic; line-height: 1.05; color: var(--pencil) }
+.caption {
+  position: absolute;
+  left: 0;
+  margin: 0;
+  font-style: italic;
+  line-height: 1.05;
+  color: var(--pencil);
+}
 .caption.right { top: 1% }
 .caption.left { bottom: 1% }
 
@@ -46,8 +60,20 @@
 
 /* A quarter turn puts the bow at the top, and the crew's right on the reader's right. */
 @media (max-width: 860px) {
-  .berth { --span: calc(var(--beam) * 1280 / 140); position: relative; height: var(--span); padding: 0; overflow: clip }
-  .upright { position: absolute; left: 100%; width: var(--span); rotate: 90deg; transform-origin: 0 0 }
+  .berth {
+    --span: calc(var(--beam) * 1280 / 140);
+    position: relative;
+    height: var(--span);
+    padding: 0;
+    overflow: clip;
+  }
+  .upright {
+    position: absolute;
+    left: 100%;
+    width: var(--span);
+    rotate: 90deg;
+    transform-origin: 0 0;
+  }
   .caption { rotate: -90deg; font-size: 0.8rem; text-align: center }
   .caption.right { top: 12% }
   .caption.left { bottom: 12% }

@@ -1,4 +1,10 @@
-.chart { position: relative; height: 100%; min-height: 0; overflow: hidden; border: 1.5px solid var(--ink) }
+.chart {
+  position: relative;
+  height: 100%;
+  min-height: 0;
+  overflow: hidden;
+  border: 1.5px solid var(--ink);
+}
 svg { display: block; width: 100%; height: 100%; overflow: visible }
 path { fill: none; stroke-linecap: round; stroke-linejoin: round }
 .world { transition: transform 450ms ease-out }
@@ -20,7 +26,12 @@ path { fill: none; stroke-linecap: round; stroke-linejoin: round }
 
 .little-boat { transition-property: translate, rotate; transition-timing-function: linear }
 .little-boat path { fill: #2b211c; stroke: var(--paper); stroke-width: 4; paint-order: stroke }
-.little-boat .benches { stroke: #e3b341; stroke-width: 8; stroke-dasharray: 3 3; stroke-linecap: butt }
+.little-boat .benches {
+  stroke: #e3b341;
+  stroke-width: 8;
+  stroke-dasharray: 3 3;
+  stroke-linecap: butt;
+}
 .little-boat circle { fill: #e3b341 }
 
 @media (prefers-reduced-motion: reduce) {
@@ -28,8 +39,21 @@ path { fill: none; stroke-linecap: round; stroke-linejoin: round }
 }
 
 .pencil { color: #77736b }
-.pencil path { stroke: currentColor; stroke-width: 1.2; opacity: 0.8; vector-effect: non-scaling-stroke }
-.pencil text { fill: currentColor; font-style: italic; text-anchor: middle; dominant-baseline: central }
+.pencil path {
+  stroke: currentColor;
+  stroke-width: 1.2;
+  opacity: 0.8;
+  vector-effect: non-scaling-stroke;
+}
+.pencil text {
+  fill: currentColor;
+  font-style: italic;
+  stroke: var(--paper);
+  stroke-width: 0.25em;
+  paint-order: stroke;
+  text-anchor: middle;
+  dominant-baseline: central;
+}
 .pencil.pointed { color: #2b2925; font-weight: bold }
 .pencil.pointed path { stroke-width: 3.5 }
 

@@ -1,15 +1,38 @@
-.margin { display: grid; grid-template-columns: minmax(0, 1fr) minmax(0, 2.1fr) minmax(0, 1.1fr); gap: 1.5rem }
+.margin {
+  display: grid;
+  grid-template-columns: minmax(0, 1fr) minmax(0, 2.1fr) minmax(0, 1.1fr);
+  gap: 1.5rem;
+}
 
-.side { display: grid; grid-template-columns: minmax(0, 1fr); gap: 1.4rem; align-content: start; padding-top: 0.5rem }
+.side {
+  display: grid;
+  grid-template-columns: minmax(0, 1fr);
+  gap: 1.4rem;
+  align-content: start;
+  padding-top: 0.5rem;
+}
 
 .waters { min-width: 0 }
-.waters :global([role="tablist"]) { flex-wrap: wrap; justify-content: space-between; gap: 0; margin: 0; border: 0 }
+.waters :global([role="tablist"]) {
+  flex-wrap: wrap;
+  justify-content: space-between;
+  gap: 0;
+  margin: 0;
+  border: 0;
+}
 .waters :global([role="tab"]) { padding-inline: 0.15rem; white-space: nowrap }
 .plot { height: clamp(22rem, 100dvh - 11vw - 13.2rem, 44rem); margin: 0; padding: 0 }
 .won { display: inline-flex; margin-left: -0.25rem; color: var(--home) }
 .won :global(svg) { width: 0.8rem; height: 0.8rem; fill: currentColor }
 
-.key { margin: 0; padding: 0; list-style: none; font-size: 0.9rem; font-style: italic; color: var(--pencil) }
+.key {
+  margin: 0;
+  padding: 0;
+  list-style: none;
+  font-size: 0.9rem;
+  font-style: italic;
+  color: var(--pencil);
+}
 .key li { display: flex; align-items: center; gap: 0.5rem; margin: 0 }
 .key li::before { content: ""; flex: none; width: 1.8rem }
 .dots::before { border-top: 3px dotted var(--pull) }
@@ -23,9 +46,21 @@
 }
 
 @media (max-width: 860px) {
-  .margin { position: sticky; top: 4.1rem; align-self: start; grid-template-columns: minmax(0, 1fr); gap: 0.3rem; max-height: calc(100dvh - 4.3rem); overflow-y: auto }
+  .margin {
+    position: sticky;
+    top: 4.1rem;
+    align-self: start;
+    grid-template-columns: minmax(0, 1fr);
+    gap: 0.3rem;
+    max-height: calc(100dvh - 4.3rem);
+    overflow-y: auto;
+  }
   .waters { order: -1 }
-  .waters :global([role="tablist"]) { display: grid; grid-template-columns: repeat(auto-fit, minmax(5rem, 1fr)); margin-bottom: 0.3rem }
+  .waters :global([role="tablist"]) {
+    display: grid;
+    grid-template-columns: repeat(auto-fit, minmax(5rem, 1fr));
+    margin-bottom: 0.3rem;
+  }
   .waters :global([role="tab"]) { min-height: 2rem; padding: 0; font-size: 0.85rem }
   .plot { height: min(62vw, 55dvh) }
 }

@@ -6,12 +6,12 @@ import ./channel { Channel }
 import ./entry { Entry }
 import ./logbook
 import ./pulse { Pace }
+import ./rhythm
 import ./score
 import ./sequencer { Beat, Event, Orders, Sequencer }
 import ./speakers { Speakers }
 import ./synth { Synth }
 import ./trial { Trial }
-import ./rhythm
 
 // A splash stays on the water for this many steps.
 const splash_steps = 6

@@ -4,7 +4,13 @@
 .hair { fill: #201815 }
 .face { fill: #6d3f22 }
 .knees { stroke: #f1e7cf; stroke-width: 4; stroke-linecap: round }
-.arms { fill: none; stroke: #6d3f22; stroke-width: 2.2; stroke-linecap: round; stroke-linejoin: round }
+.arms {
+  fill: none;
+  stroke: #6d3f22;
+  stroke-width: 2.2;
+  stroke-linecap: round;
+  stroke-linejoin: round;
+}
 .shaft { stroke: #2b211c; stroke-width: 1.3; stroke-linecap: round }
 .blade { fill: #c8924d; stroke: #2b211c; stroke-width: 0.7 }
 
@@ -27,15 +33,28 @@
 .figure:not(.heard-rest) .body { animation: lean 520ms ease-out }
 .figure:not(.heard-rest) .mark { animation: swell 300ms ease-out }
 
-.splash { fill: none; stroke: var(--stroke); animation: spread 560ms cubic-bezier(0.2, 0.6, 0.5, 1) forwards }
+.splash {
+  fill: none;
+  stroke: var(--stroke);
+  animation: spread 560ms cubic-bezier(0.2, 0.6, 0.5, 1) forwards;
+}
 .ripple { fill: var(--stroke); fill-opacity: 0.25; stroke-width: 0.8 }
 .spray { stroke-width: 2; stroke-linecap: round; stroke-dasharray: 0 1 }
 .splash.is-shout .spray { stroke-width: 5; stroke-linecap: butt; stroke-dasharray: 0.12 0.88 }
 
-@keyframes sweep { 0% { transform: rotate(-18deg) scale(1.15) } 40% { transform: rotate(var(--sweep)) scale(1.1) } }
-@keyframes lean { 0% { transform: translateX(-4px) rotate(-18deg) } 40% { transform: translateX(2px) rotate(16deg) } }
+@keyframes sweep {
+  0% { transform: rotate(-18deg) scale(1.15) }
+  40% { transform: rotate(var(--sweep)) scale(1.1) }
+}
+@keyframes lean {
+  0% { transform: translateX(-4px) rotate(-18deg) }
+  40% { transform: translateX(2px) rotate(16deg) }
+}
 @keyframes swell { from { transform: scale(1.5) } }
-@keyframes spread { 55% { opacity: 0.6 } to { transform: translateX(10px) scale(var(--spread)); opacity: 0 } }
+@keyframes spread {
+  55% { opacity: 0.6 }
+  to { transform: translateX(10px) scale(var(--spread)); opacity: 0 }
+}
 
 /* With less motion, a stroke is still seen, as a ring that stays for a few steps. */
 @media (prefers-reduced-motion: reduce) {
