@@ -32,18 +32,34 @@ pub type Sequencer {
   frame: Int = 0,
   unreported: List<Report> = [],
 }
+  // The queue is in order of time, so no event waits behind one that's still on its way to the ear.
+  claim every later, report in @unreported {
+    report.frame <= @frame
+      and every earlier in 0..later { @unreported[earlier].frame <= report.frame }
+  }
 
 pub fn Sequencer.new(take orders: Orders, rate: Rate) -> Sequencer {
+  claim result.orders == old orders and result.pulse == Pulse(rate) and result.unreported == []
+
   Sequencer { orders, pulse: Pulse(rate) }
 }
 
 spec fn Sequencer.events(self) -> [Event] { @unreported.map(report => report.event) }
 
 pub fn Sequencer.obey(edit self, take orders: Orders) {
-  claim @orders == old orders
+  spec is_restart = old orders.restarts != old @orders.restarts
+  claim @orders == old orders and @frame == old @frame
 
   // No edit, swap or change of pace touches the pulse. Only a restart does.
-  claim if old orders.restarts == old @orders.restarts { @pulse == old @pulse }
+  claim @pulse == if is_restart { Pulse(old @pulse.rate) } else { old @pulse }
+
+  // Whatever the orders, the beats that are waiting stay as they are, and a restart goes behind
+  // them.
+  claim if is_restart {
+    @unreported == old @unreported + [Report { event: :restarted, frame: @frame }]
+  } else {
+    @unreported == old @unreported
+  }
 
   if orders.restarts != @orders.restarts {
     @pulse = Pulse(@pulse.rate)
@@ -56,14 +72,14 @@ pub fn Sequencer.obey(edit self, take orders: Orders) {
 // Lets one frame pass, and returns the beat that falls on it.
 pub fn Sequencer.tick(edit self) -> Beat? {
   spec is_due = old @orders.is_playing and old @pulse.is_due()
-  claim @orders == old @orders
+  claim @orders == old @orders and @frame == old @frame + 1
   claim if is_due { result == beat_at(@orders.rhythm, old @pulse.seat) } else { result is none }
   claim @pulse == if @orders.is_playing { (old @pulse).ticked(@orders.pace) } else { old @pulse }
 
   // Whatever is sounded will be reported, and nothing else will.
   claim match result {
-    some(beat) => @events() == (old self).events() + [Event.beat(beat)]
-    none => @events() == (old self).events()
+    some(beat) => @unreported == old @unreported + [Report { event: :beat(beat), frame: @frame }]
+    none => @unreported == old @unreported
   }
 
   @frame += 1
@@ -83,6 +99,13 @@ pub fn Sequencer.report(edit self, lag: Size) -> List<Event> {
   // Each event is handed over once, and in order, however late the page asks.
   claim result + @events() == (old self).events()
 
+  // None is handed over before it's heard, and none that has been heard is held back.
+  claim every i, waiting in old @unreported { (i < result.size) == (@frame - waiting.frame >= lag) }
+
+  // Asking changes nothing else, so it can't disturb the beat.
+  claim @unreported == (old @unreported)[result.size..]
+  claim @orders == old @orders and @pulse == old @pulse and @frame == old @frame
+
   heard = @unreported.find_where(report => report.frame + lag > @frame) else @unreported.size
   events = @unreported[..heard].map(report => report.event)
   @unreported.remove_range(0, heard)
@@ -90,4 +113,9 @@ pub fn Sequencer.report(edit self, lag: Size) -> List<Event> {
 }
 
 // Whether nothing more will happen until the orders change.
-pub fn Sequencer.is_idle(self) -> Bool { not @orders.is_playing and @unreported.is_empty() }
+pub fn Sequencer.is_idle(self) -> Bool {
+  // The page stops asking once this is true, so it mustn't be while a beat is waiting or coming.
+  claim result == (@events() == [] and not @orders.is_playing)
+
+  not @orders.is_playing and @unreported.is_empty()
+}

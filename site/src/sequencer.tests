@@ -39,6 +39,23 @@ test "a beat is reported as it sounded, even if its rower has been edited since"
   ]
 }
 
+test "the beats that are waiting outlast any orders that aren't a restart" {
+  var sequencer = playing(Rhythm("Pd", "."))
+  _ = beats_in(edit sequencer, 600)
+  orders = copy sequencer.orders
+  sequencer.obey(
+    each(
+      Orders { ..orders, rhythm: Rhythm(".", "S") },
+      Orders { ..orders, pace: 240 },
+      Orders { ..orders, is_playing: false },
+    )
+  )
+  expect sequencer.report(0) == [
+    :beat(Beat { seat: 0, pair: Pair { left: :pull }, thump: :heavy }),
+    :beat(Beat { seat: 1, pair: Pair { left: :dip }, thump: :silent }),
+  ]
+}
+
 test "a beat isn't reported until it reaches the ear, even across a pause" {
   var sequencer = playing(Rhythm("P", "."))
   _ = beats_in(edit sequencer, 100)
