@@ -1,6 +1,6 @@
 // The waters that a trial is rowed on. They're all made up.
 import json { Json }
-import ./compass { Point, degree, length }
+import ./compass { Bounds, Point, bounds_of, degree, length, parts }
 import ./rhythm { Side }
 
 // `half_width` is how far each bank is from the center line.
@@ -91,6 +91,102 @@ pub fn Channel.spot(self, point: Point) -> Spot {
 
   seen = point.seen_from(finish.from, finish.heading)
   if seen.y >= 0 and seen.x.abs() <= @half_width { :over_the_line } else { :afloat }
+}
+
+// Whether the line between two points is afloat, from its first part up to this one.
+pub spec fn Channel.is_afloat_to(self, from: Point, to: Point, last: Int) -> Bool {
+  every part in 1..=min(last, parts) {
+    if from.toward(to, part) returns point {
+      if @spot(point) returns spot { spot == :afloat }
+    }
+  }
+}
+
+pub spec fn Channel.meets_first(self, from: Point, to: Point, spot: Spot) -> Bool {
+  any part in 1..=parts {
+    @spot(from.toward(to, part)) == spot and @is_afloat_to(from, to, part - 1)
+  }
+}
+
+// The first bank or finish line on the way from one point to another. The ends alone won't do,
+// since one step can clip a corner, or cross the line and then hit the bank.
+pub fn Channel.first_met(self, from: Point, to: Point) -> Spot {
+  claim if result == :afloat {
+    @is_afloat_to(from, to, parts)
+  } else {
+    @meets_first(from, to, result)
+  }
+
+  if @is_well_clear(from, to) { return :afloat }
+  for part in 1..=parts {
+    spot = @spot(from.toward(to, part))
+    if spot != :afloat { return spot }
+  }
+
+  :afloat
+}
+
+// Nearly every step is far from the banks and the line, and needn't be looked at part by part.
+fn Channel.is_well_clear(self, from: Point, to: Point) -> Bool {
+  claim if result { @is_afloat_to(from, to, parts) }
+
+  finish = @finish() else return true
+  line = bounds_of(from, to, finish.from, finish.heading)
+  misses_line = line.most.y < 0 or line.most.x < -@half_width or line.least.x > @half_width
+  if not misses_line { return false }
+
+  for leg in @legs() {
+    if leg.covers(from, to, @half_width) {
+      prove every part in 1..=parts {
+        if @is_near(from.toward(to, part), 0) returns is_near { is_near }
+      }
+
+      prove every part in 1..=parts {
+        if from.toward(to, part).seen_from(finish.from, finish.heading) returns seen {
+          line.has(seen)
+        }
+      }
+
+      prove every part in 1..=parts {
+        if from.toward(to, part) returns point {
+          if @spot(point) returns spot { spot == :afloat }
+        }
+      }
+
+      return true
+    }
+  }
+
+  false
+}
+
+// If this is true, the whole line is within `reach` of the leg.
+fn Leg.covers(self, from: Point, to: Point, reach: Int) -> Bool {
+  claim if result {
+    every part: compass.Part {
+      if from.toward(to, part) returns point {
+        if @distance_squared(point) returns squared { squared <= reach * reach }
+      }
+    }
+  }
+
+  // The first test is only there to pass over the far legs quickly.
+  @distance_squared(to) <= reach * reach
+    and @farthest_squared(bounds_of(from, to, @from, @heading)) <= reach * reach
+}
+
+// No point in these bounds, which are as the leg sees them, is farther from it than this.
+fn Leg.farthest_squared(self, seen: Bounds) -> Int {
+  claim every point: Point {
+    past = point.y - min(max(point.y, 0), @distance)
+    if seen.has(point) and @distance >= 0 { point.x * point.x + past * past <= result }
+  }
+
+  across = max(-seen.least.x, seen.most.x)
+  beyond = max(max(-seen.least.y, seen.most.y - @distance), 0)
+  prove every x in -across..=across { x * x <= across * across }
+  prove every y in -beyond..=beyond { y * y <= beyond * beyond }
+  across * across + beyond * beyond
 }
 
 fn Channel.nearest_bank(self, point: Point) -> Side {

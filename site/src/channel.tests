@@ -9,6 +9,12 @@ test "the reach has a bank on each side, and a finish line" {
   expect Channel.reach.spot(at(0.8, 8.5)) == :over_the_line
 }
 
+// The right buoy is at 0.8, 8.5, and both steps end on the bank beyond it.
+test "a step past a buoy meets whichever comes first" {
+  expect Channel.reach.first_met(at(0.7, 8.41), at(0.9, 8.61)) == :over_the_line
+  expect Channel.reach.first_met(at(0.7, 8.39), at(0.9, 8.59)) == :on_bank(:right)
+}
+
 // The hairpin is half a circle of radius 12.5 / pi, so it comes back down at x = 7.96.
 test "banks are named as the crew sees them, even on the way back" {
   expect Channel.hairpin.spot(at(7.96, 0.2)) == :afloat

@@ -1,5 +1,6 @@
 // Places and headings on the chart. They're whole numbers, so that a mirror image is exact, and so
 // that a rhythm draws the same course in every browser.
+part proofs/compass
 
 // Distances are in hundred-thousandths of the boat's length.
 pub const length = 100_000
@@ -39,8 +40,58 @@ pub fn Point.distance_squared(self, other: Point) -> Int {
   across * across + ahead * ahead
 }
 
+// A straight line is looked at in this many equal parts.
+pub const parts = 100
+
+pub type Part = Int where 0 <= it <= parts
+
+// The point that's so many parts of the way along the line to another.
+pub fn Point.toward(self, end: Point, part: Part) -> Point {
+  // Rounding takes it less than 1 from its exact place.
+  claim (parts * result.x - ((parts - part) * @x + part * end.x)).abs() < parts
+  claim (parts * result.y - ((parts - part) * @y + part * end.y)).abs() < parts
+
+  Point { x: @x + (end.x - @x) * part / parts, y: @y + (end.y - @y) * part / parts }
+}
+
+// An upright rectangle, by two opposite corners.
+pub data Bounds { least: Point, most: Point }
+
+pub spec fn Bounds.has(self, point: Point) -> Bool {
+  @least.x <= point.x <= @most.x and @least.y <= point.y <= @most.y
+}
+
+// Rounding can put a point of a line this far beyond both of its ends.
+const rounding = 2
+
+// A rectangle round a line, for someone who stands at `origin` and faces along `heading`.
+pub fn bounds_of(from: Point, to: Point, origin: Point, heading: Int) -> Bounds {
+  claim every part: Part {
+    if from.toward(to, part) returns point {
+      if point.seen_from(origin, heading) returns seen { result.has(seen) }
+    }
+  }
+
+  (first, last) = (from.seen_from(origin, heading), to.seen_from(origin, heading))
+  prove every part: Part {
+    if from.toward(to, part) returns point {
+      if point.seen_from(origin, heading) returns seen {
+        is_between(first.x, seen.x, last.x) and is_between(first.y, seen.y, last.y)
+      }
+    }
+  } by {
+    a_line_looks_straight(from, to, part, origin, heading)
+  }
+
+  Bounds {
+    least: Point { x: min(first.x, last.x) - rounding, y: min(first.y, last.y) - rounding },
+    most: Point { x: max(first.x, last.x) + rounding, y: max(first.y, last.y) + rounding },
+  }
+}
+
 // A heading's sine and cosine.
 fn direction(heading: Int) -> (Int, Int) {
+  claim result.0.abs() <= unit and result.1.abs() <= unit
   claim result.0.abs() >= unit / 2 or result.1.abs() >= unit / 2
 
   angle = (heading % (4 * quarter_turn)).abs()

@@ -1,6 +1,7 @@
 // One run down a channel: what was rowed, where that took the hull, and how it came out.
 import json { Json }
 import ./channel { Channel }
+import ./compass
 import ./hull { Hull, is_course, steps_mirror }
 import ./rhythm { Pair, Rhythm, Side, seat_count }
 
@@ -26,12 +27,14 @@ pub type Trial {
   }
 
 spec fn is_afloat_before(water: Channel, hulls: [Hull], end: Int) -> Bool {
-  every step in 1..min(end, hulls.size) { water.spot(hulls[step].at) == :afloat }
+  every step in 1..min(end, hulls.size) {
+    water.is_afloat_to(hulls[step - 1].at, hulls[step].at, compass.parts)
+  }
 }
 
 spec fn is_first_met(water: Channel, hulls: [Hull], step: Int, spot: channel.Spot) -> Bool {
   1 <= step < hulls.size
-    and water.spot(hulls[step].at) == spot
+    and water.meets_first(hulls[step - 1].at, hulls[step].at, spot)
     and is_afloat_before(water, hulls, step)
 }
 
@@ -46,12 +49,13 @@ pub fn Trial.row(edit self, pair: Pair) {
   claim @rowed == old @rowed + [pair] and @channel == old @channel
   claim pair.is_rest() or @hull().at != (old self).hull().at
 
-  next = @hull().rowed(pair)
+  last = @hull()
+  next = last.rowed(pair)
   @rowed.push(pair)
   @hulls.push(next)
   if @verdict != :open { return }
 
-  match @channel.spot(next.at) {
+  match @channel.first_met(last.at, next.at) {
     :afloat => {}
     :over_the_line => @verdict = :home(@rowed.size)
     :on_bank(bank) => @verdict = :aground(@rowed.size, bank)

@@ -22,6 +22,22 @@ test "a boat that crosses the line after cutting over the land is still aground"
   expect trial.verdict is :aground(_, :left)
 }
 
+test "a boat that clips a bank between two strokes is aground" {
+  (water, plan, verdict) = each(
+    (Channel.bend, Rhythm(".S.SPP", "SPPPSP"), Verdict.aground(33, :left)),
+    (Channel.hairpin, Rhythm(".SddSd", ".d..SP"), Verdict.aground(54, :right)),
+  )
+  trial = forecast(water, plan)
+  expect trial.verdict == verdict
+  expect water.spot(trial.hulls[trial.judged_steps()].at) == :afloat
+}
+
+test "a boat that crosses the line and hits the bank in the same step is home" {
+  trial = forecast(:bend, Rhythm("P.P", "PSd"))
+  expect trial.verdict == :home(51)
+  expect Channel.bend.spot(trial.hulls[51].at) == :on_bank(:left)
+}
+
 test "a trial that's never decided ends after six loops" {
   trial = each(forecast(:lake, Rhythm("P", "d")), forecast(:bend, Rhythm(".", ".")))
   expect trial.verdict == :open and trial.rowed.size == 288
