@@ -49,7 +49,10 @@ pub fn marks(tab: BrowserTab, side: Str, seats: Int) -> Text {
 
 // The corners of a line that's drawn on the chart, where a boat is 100 long and y runs down.
 pub fn points_of(tab: BrowserTab, selector: Str) -> List<(F64, F64)> {
-  path = tab.attribute(css(selector), "d") else panic("that isn't a path")
+  corners_of(tab.attribute(css(selector), "d") else panic("that isn't a path"))
+}
+
+pub fn corners_of(path: Str) -> List<(F64, F64)> {
   path.replace("M", "").split('L').list().map(point => {
     (x, y) = point.cut(' ')
     (x.to_float() else panic("no x"), y?.to_float() else panic("no y"))
