@@ -1,0 +1,37 @@
+"""Serves the built page, and opens a tab that has tape.js in it."""
+import contextlib
+import functools
+import http.server
+import os
+import pathlib
+import signal
+import threading
+
+import chromium
+
+HERE = pathlib.Path(__file__).parent
+
+
+class QuietHandler(http.server.SimpleHTTPRequestHandler):
+    def log_message(self, *_):
+        pass
+
+
+def serve():
+    handler = functools.partial(QuietHandler, directory=os.environ.get("SITE", HERE.parent / "site/tmp/site"))
+    server = http.server.ThreadingHTTPServer(("127.0.0.1", 0), handler)
+    threading.Thread(target=server.serve_forever, daemon=True).start()
+    return "http://%s:%d/" % server.server_address
+
+
+@contextlib.contextmanager
+def open_page(link=""):
+    """Gives a function that runs JavaScript in a new visitor's page. That may use await and return."""
+    signal.signal(signal.SIGALRM, signal.default_int_handler)
+    signal.alarm(120)
+    with chromium.open_tab() as tab:
+        tab.call("Page.setBypassCSP", enabled=True)
+        tab.call("Page.addScriptToEvaluateOnNewDocument", source=(HERE / "tape.js").read_text())
+        tab.visit(serve() + link)
+        tab.run("until(() => !location.hash)")
+        yield lambda script: tab.run("(async () => { %s })()" % script)
