@@ -49,6 +49,7 @@ async function secondsTaped() {
   return (await tape(0, 0)).seconds;
 }
 
+// The rest is for the scripts to work the page with.
 async function until(condition) {
   for (const deadline = performance.now() + 30_000; !await condition();) {
     if (performance.now() > deadline) throw new Error(`This never came true: ${condition}`);
@@ -62,6 +63,10 @@ function freeze(milliseconds) {
 
 function press(label) {
   [...document.querySelectorAll("button")].find(button => button.textContent == label).click();
+}
+
+function stepsInked() {
+  return document.querySelector(".ink .line").getAttribute("d").split("L").length - 1;
 }
 
 // Each edit is to a seat that the pulse won't reach in three seconds, and each freeze lasts two steps.

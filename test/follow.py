@@ -1,0 +1,107 @@
+#!/usr/bin/env python3
+"""Checks that the pen gets just the strokes that the speakers played, with real sound in Chromium.
+
+It reads the strokes off the tape and off the chart, once the crew has stopped. A slow machine rows
+further, and gets the same verdict.
+"""
+import re
+
+import studio
+
+# Each seat has one dip, on a side that follows no pattern, so a lost or repeated stroke shows.
+SIDES = "LRRLLLRLRRRLRLLRRLRLLLRRLRRRLLRLRLLRRRLLLRLRRLLR"
+LEFT, RIGHT = ("".join("d" if side == own else "." for side in SIDES) for own in "LR")
+LINK = f"#lake/fours/{LEFT}/{RIGHT}/480"
+STEP_SECONDS = 60 / 480
+
+# The first stall is longer than a loop. The swap and the pause each arrive while beats are waiting.
+STALL = """
+  press("Row");
+  await until(() => stepsInked() > 0);
+  freeze(6500);
+  press("Swap sides");
+  const inked = stepsInked();
+  await until(() => stepsInked() > inked + 24);
+  freeze(1000);
+  press("Pause");
+"""
+
+# With these headphones, eight strokes are still on their way to the ear when the crew stops.
+SLOW_HEADPHONES = """
+  Object.defineProperty(AudioContext.prototype, "outputLatency", {
+    get() { return Math.min(1, 48000 / this.sampleRate) },
+  });
+  press("Row");
+  await until(() => stepsInked() > 0);
+  const seconds = await secondsTaped();
+  press("Pause");
+  return seconds - (await tapeNode).context.outputLatency;
+"""
+
+# The page stops asking for beats during a pause, and a phone may suspend its sound as well.
+WAKE = """
+  await (await tapeNode).context.suspend();
+  press("Restart");
+  await until(() => stepsInked() == 0);
+  const seconds = await secondsTaped();
+  press("Row");
+  await until(() => stepsInked() > 1);
+  return (await tape(seconds)).left.some(sample => sample);
+"""
+
+# The tape's silence shows that the crew has stopped, and that the last stroke has reached the ear.
+WHOLE_TAPE = """
+  await until(async () => (await tape(-1.2)).left.every(sample => !sample));
+  return tape();
+"""
+
+
+def energy(samples):
+    return sum(sample * sample for sample in samples) / len(samples)
+
+
+def sides_heard(recording):
+    """The thump is the same in both ears, so any difference between them is a stroke."""
+    step, sides = STEP_SECONDS * recording["rate"], ""
+    for number in range(int(recording["seconds"] / STEP_SECONDS)):
+        left, right = (recording[ear][round(number * step):round((number + 1) * step)] for ear in ("left", "right"))
+        if energy([a - b for a, b in zip(left, right)]) < 0.0005:
+            sides += "."
+        else:
+            sides += "L" if energy(left) > energy(right) else "R"
+    return sides.rstrip(".")
+
+
+def sides_inked(run):
+    path = run("return document.querySelector('.ticks.is-dip').getAttribute('d')")
+    return "".join("L" if float(tip) < float(root) else "R" for root, tip in re.findall(r"M(\S+) \S+?L(\S+) ", path))
+
+
+def compare_pen_with_tape(run):
+    heard = sides_heard(run(WHOLE_TAPE))
+    run(f"await until(() => stepsInked() >= {len(heard)}).catch(() => {{}})")
+    inked = sides_inked(run)
+    assert inked == heard, f"the pen and the speakers disagree:\nheard {heard}\ninked {inked}"
+    assert run("return stepsInked()") == len(heard), "the hull didn't move once for each stroke"
+
+    splashes = run("return [...document.querySelectorAll('.rower:has(.splash)')].map(rower => rower.id)")
+    rowers = [f"rower-{'left' if side == 'L' else 'right'}-{step % 48 + 1}" for step, side in enumerate(heard)]
+    assert sorted(splashes) == sorted(rowers[-6:]), f"the last strokes weren't by {splashes}"
+    return heard
+
+
+def main():
+    with studio.open_page(LINK) as run:
+        run(STALL)
+        heard = compare_pen_with_tape(run)
+        assert run(WAKE), "the pen went on after a pause, but the sound didn't"
+    as_written = "".join("=" if side == SIDES[step % 48] else "x" for step, side in enumerate(heard))
+    assert re.fullmatch("=+x+", as_written), f"the sides weren't swapped once, in mid-course: {as_written}"
+
+    with studio.open_page(LINK) as run:
+        assert run(SLOW_HEADPHONES) > -0.01, "a stroke was drawn before it reached the ear"
+        assert compare_pen_with_tape(run).startswith(SIDES[:8])
+    print("The pen follows the sound.")
+
+
+main()
