@@ -53,6 +53,10 @@ fn Kit.thump(self, thump: Thump, age: Int) -> i16 {
 // A beat that was struck on this frame.
 pub data Struck { beat: Beat, frame: Size }
 
+pub spec fn Struck.swapped(self) -> Struck {
+  Struck { ..self, beat: Beat { ..@beat, pair: @beat.pair.swapped() } }
+}
+
 // The far side is quieter, and comes this many frames late, as it would round a head.
 const far_delay = 24
 
@@ -70,18 +74,12 @@ pub fn Kit.level(self, ringing: [Struck], ear: Side, now: Size) -> Int {
 // Swapping the sides gives each ear exactly what the other had, sample for sample.
 pub proof fn swapping_mirrors_the_sound(
   kit: Kit,
-  plan: Rhythm,
   plain: [Struck],
   twin: [Struck],
   ear: Side,
   now: Size,
 ) {
-  require plain.size == twin.size
-  require every i, struck in plain {
-    struck.beat == beat_at(plan, struck.beat.seat)
-      and twin[i] == Struck { ..struck, beat: beat_at(plan.swapped(), struck.beat.seat) }
-  }
-
+  require twin == plain.map(struck => struck.swapped())
   claim if kit.level(plain, ear, now) returns level {
     if kit.level(twin, ear.other(), now) returns twin_level { twin_level == level }
   }

@@ -96,11 +96,7 @@ fn play_aloud(context: AudioContext) {
   node.connect(context.destination)
   loop {
     (sent, lag) = (@orders, frames_to_the_ear(context))
-    (events, is_idle) = await kept.run((edit it) => {
-      it.sequencer.obey(sent)
-      (it.sequencer.report(lag), it.sequencer.is_idle())
-    })
-
+    (events, is_idle) = await kept.run((edit it) => it.exchange(sent, lag))
     follow(events)
     if is_idle { await until @orders != sent } else { await sleep(12ms) }
   }

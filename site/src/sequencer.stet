@@ -29,7 +29,7 @@ data Report { event: Event, frame: Int }
 pub type Sequencer {
   pub readonly orders: Orders,
   pub readonly pulse: Pulse,
-  frame: Int = 0,
+  pub readonly frame: Int = 0,
   unreported: List<Report> = [],
 }
   // The queue is in order of time, so no event waits behind one that's still on its way to the ear.
@@ -39,12 +39,14 @@ pub type Sequencer {
   }
 
 pub fn Sequencer.new(take orders: Orders, rate: Rate) -> Sequencer {
-  claim result.orders == old orders and result.pulse == Pulse(rate) and result.unreported == []
+  claim result.orders == old orders and result.pulse == Pulse(rate)
+  claim result.frame == 0 and result.unreported == []
 
   Sequencer { orders, pulse: Pulse(rate) }
 }
 
-spec fn Sequencer.events(self) -> [Event] { @unreported.map(report => report.event) }
+// The events that the page has yet to be told of.
+pub spec fn Sequencer.events(self) -> [Event] { @unreported.map(report => report.event) }
 
 pub fn Sequencer.obey(edit self, take orders: Orders) {
   spec is_restart = old orders.restarts != old @orders.restarts

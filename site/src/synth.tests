@@ -61,11 +61,52 @@ test "editing seats that the pulse isn't on changes nothing that's heard" {
   var synth = Synth(playing(plan), rate), edited = copy plan, left = List<F32>()
   for block in 0..100 {
     edited.give(rhythm.Rower { side: :left, seat: 40 }, Stroke.all[block % 4])
-    synth.sequencer.obey(playing(edited))
+    _ = synth.exchange(playing(edited), 0)
     left.extend(listen(edit synth, 128).left)
   }
 
   expect left == record(plan, 12_800).left
+}
+
+test "each kind of stroke has a sound of its own, from every seat" {
+  kit = Kit(rate)
+  for seat in 0..rhythm.seat_count {
+    sounds = Stroke.all.map(left => {
+      struck = Struck { beat: Beat { seat, pair: rhythm.Pair { left }, thump: :silent }, frame: 0 }
+      List.filled_by(400, now => kit.level([struck], :left, now))
+    })
+
+    expect sounds.map(sound => sound.any(level => level.abs() > 3000)) == [false, true, true, true]
+    expect Set.of(sounds).size == 4
+  }
+}
+
+// The model plays each reported beat alone and to its end, at its proper time, and adds them up.
+test "what's heard is just the beats that are reported, however the blocks and the edits fall" {
+  (frames, lag) = (each(77, 128, 2500), each(0, 3000))
+  var plan = Rhythm("P.dS..dP.SSd", ".SPd.P..dd.S")
+  var synth = Synth(playing(plan), rate), heard = List<F32>(), events = List<Event>()
+  while heard.size < 10_000 {
+    heard.extend(listen(edit synth, frames).right)
+    plan = plan.swapped().shifted(1)
+    events.extend(synth.exchange(playing(plan), lag).0)
+  }
+
+  events.extend(synth.exchange(playing(plan), 0).0)
+  expect events.size == heard.size.ceil_div(1000)
+
+  var levels = List.filled(heard.size, 0.0)
+  for step, event in events {
+    :beat(beat) = event else panic("nobody asked for a restart")
+    for now in 0..heard.size {
+      levels[now] += F64(synth.kit.level([Struck { beat, frame: step * 1000 }], :right, now))
+        / full_scale
+    }
+  }
+
+  for now, level in levels {
+    expect (F64(heard[now]) - level / (1.0 + level * level).sqrt()).abs() < 0.000001
+  }
 }
 
 test "the loudest crew doesn't clip, at any usual rate, and a pause dies away to silence" {
@@ -75,6 +116,6 @@ test "the loudest crew doesn't clip, at any usual rate, and a pause dies away to
   heard = listen(edit synth, frames)
   expect heard.left.all(sample => sample.abs() < 0.9) and heard.left.any(sample => sample > 0.3)
 
-  synth.sequencer.obey(Orders { ..orders, is_playing: false })
+  _ = synth.exchange(Orders { ..orders, is_playing: false }, 0)
   expect energy(listen(edit synth, frames).left[frames / 2..]) == 0.0
 }
