@@ -3,6 +3,8 @@ import widgets/toasts
 import widgets/tooltips
 import ./boat { Boat }
 import ./commands
+import ./log
+import ./logbook
 import ./margin { Margin }
 import ./player
 import ./speakers { BrowserSpeakers, Speakers }
@@ -10,6 +12,12 @@ import ./toolbar { Toolbar }
 import ./transport { Transport }
 
 with Speakers = BrowserSpeakers {}
+
+// A restart is all that can break the beat, and no rower, tool or invention causes one.
+claim never uses player.restart except [Transport, commands.press, log.load, player.choose]
+
+// Trials are only rubbed out once the person has agreed.
+claim before logbook.rub_out(_) { dialog.confirm returned true }
 
 view Page() {
   <main on.keydown={commands.press(event)}>

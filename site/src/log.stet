@@ -30,7 +30,7 @@ action ask_to_rub_out() {
   }
 }
 
-fn load(trial: Entry) {
+pub fn load(trial: Entry) {
   score.write(trial.rhythm)
   player.restart()
 }

@@ -1,5 +1,5 @@
-import test_tabs { css, wait }
-import ./helpers { NoSpeakers, open_page, pulse_of, row_for, rower_at, step }
+import test_tabs { BrowserTab, css, wait }
+import ./helpers { NoSpeakers, open_page, points_of, pulse_of, row_for, rower_at, step }
 
 with test_tabs, Speakers = NoSpeakers {}
 
@@ -33,6 +33,37 @@ test "the beat stays steady through an edit on every step" {
     tab.click(rower_at("right", steps * 7 % 48 + 1))
     wait(step)
   }
+}
+
+test "the beat stays steady through every tool and shortcut" {
+  set_time_limit(120s)
+  tab = open_page()
+  row_for(tab, 2)
+  for tool in [
+    "Swap sides", "Shift to the bow", "Shift to the stern", "Clear the boat", "Undo", "Redo",
+    "Limping Egret", "shout",
+  ] {
+    keeps_the_beat(tab, () => tab.click(tool))
+  }
+
+  tab.focus(rower_at("left", 1))
+  for key in ["d", "enter", "x", "[", "]", "ctrl+z", "ctrl+shift+z"] {
+    keeps_the_beat(tab, () => tab.press(key))
+  }
+
+  keeps_the_beat(tab, () => tab.type("Thump", "Thump in fours"))
+  keeps_the_beat(tab, () => tab.type("Pace", "492"))
+
+  tab.press_in(rower_at("left", 1), "r")
+  wait(step / 2)
+  expect pulse_of(tab) == "rower-left-1"
+}
+
+fn keeps_the_beat(tab: BrowserTab, change: fn()) {
+  next = points_of(tab, ".ink .line").size
+  change()
+  wait(step)
+  expect pulse_of(tab) == "rower-left-{next}" and points_of(tab, ".ink .line").size == next + 1
 }
 
 test "a pause holds the pulse, and a restart takes it back to the bow" {
