@@ -47,3 +47,23 @@ pub proof fn the_beat_never_drifts(rate: Rate, pace: Pace, frame: Size) {
 
   if frame > 0 { the_beat_never_drifts(rate, pace, frame - 1) }
 }
+
+// The pulse after a frame at each of these paces, and how many steps it has taken.
+spec fn pulse_after(rate: Rate, paces: [Pace]) -> (Pulse, Int) {
+  pace = paces.last() else return (Pulse(rate), 0)
+  (pulse, steps) = pulse_after(rate, paces[..paces.size - 1])
+  (pulse.ticked(pace), if pulse.is_due() { steps + 1 } else { steps })
+}
+
+// However the slider is moved, no seat is skipped, rushed or held back. Each frame is worth its own
+// pace's share of a step, and step n falls on the first frame by which those add up to n.
+pub proof fn a_change_of_pace_loses_no_time(rate: Rate, paces: [Pace]) {
+  spec pulse = pulse_after(rate, paces).0
+  spec step = pulse_after(rate, paces).1
+  claim pulse.rate == rate and pulse.seat == step % seat_count and step >= 0
+  claim pulse.wait == step * 60 * rate - paces.sum()
+  claim pulse.is_due() == (step * 60 * rate <= paces.sum())
+  claim if paces.last() is some(last) { paces.sum() - last < step * 60 * rate }
+
+  if paces.size > 0 { a_change_of_pace_loses_no_time(rate, paces[..paces.size - 1]) }
+}
