@@ -40,6 +40,15 @@ pub fn Hull.rowed(self, pair: Pair) -> Hull {
   Hull { at: @at.moved(heading, travel), heading, glide: glide - travel, spin: spin - turn }
 }
 
+// A gliding hull moves anyway, so this says more: each stroke turns the bow away from its own side
+// at once, whatever the hull and the other rower are doing.
+pub proof fn no_stroke_is_wasted(hull: Hull, pair: Pair) {
+  claim pair.left == :rest
+    or hull.rowed(pair).heading > hull.rowed(Pair { right: pair.right }).heading
+  claim pair.right == :rest
+    or hull.rowed(pair).heading < hull.rowed(Pair { left: pair.left }).heading
+}
+
 // Each step delivers a quarter of what's owed. It's rounded away from zero, to leave nothing over.
 fn share(owed: Int) -> Int {
   if owed < 0 { (owed - 3) / 4 } else { (owed + 3) / 4 }
