@@ -14,6 +14,13 @@ pub Entry is Json
 
 // The seats that a short trial never reached are filled in from `plan`.
 pub fn Entry.new(run: Trial, take plan: Rhythm) -> Entry {
+  // The log ranks a trial by the size of `rowed`, so that has to be the step of its verdict.
+  claim result.verdict == run.verdict
+  claim match run.verdict {
+    :open => result.rowed == run.rowed
+    :home(step) | :aground(step, _) => result.rowed == run.rowed[..step]
+  }
+
   rowed = run.rowed[..run.judged_steps()]
   for step, pair in rowed {
     plan.left[step % seat_count] = pair.left
@@ -38,9 +45,17 @@ pub fn Entry.outcome(self) -> Str {
 
 // A false start isn't worth a line, and nor is a loop that's only going over an earlier one.
 pub fn is_news(entries: [Entry], entry: Entry) -> Bool {
+  // A result is only left out if the log has it already.
+  claim result
+    or entry.verdict == :open
+    or any earlier in entries { earlier.verdict == entry.verdict }
+
   is_false_start = entry.verdict == :open and entry.rowed.sum(hull.push_of) < length
   not is_false_start and not entries.any(earlier => {
-    earlier.rowed.size >= entry.rowed.size and earlier.rowed[..entry.rowed.size] == entry.rowed
+    // A saved trial may be from when only the ends of steps were judged, and have another verdict.
+    (entry.verdict == :open or entry.verdict == earlier.verdict)
+      and earlier.rowed.size >= entry.rowed.size
+      and earlier.rowed[..entry.rowed.size] == entry.rowed
   })
 }
 
@@ -53,6 +68,12 @@ pub fn best_of(entries: [Entry]) -> Size? {
     }
   }
 
+  claim if result is some(best) {
+    every earlier in entries[..best] {
+      not earlier.is_home() or entries[best].rowed.size < earlier.rowed.size
+    }
+  }
+
   fewest = try entries.filter(entry => entry.is_home()).map(entry => entry.rowed.size).min()
   entries.find_where(entry => entry.is_home() and entry.rowed.size == fewest)
 }
@@ -60,10 +81,19 @@ pub fn best_of(entries: [Entry]) -> Size? {
 // Numbers the entry and adds it. To make room, the oldest one goes, unless it's the best.
 pub fn file(edit entries: List<Entry>, take entry: Entry) {
   claim entries.size > 0 and entries[entries.size - 1].rowed == old entry.rowed
-  claim entries.size <= max(old entries.size, most_entries)
+  claim entries[entries.size - 1].verdict == old entry.verdict
+  claim entries.size
+    == if old entries.size < most_entries { old entries.size + 1 } else { old entries.size }
 
   // Nobody loses their record.
   claim if best_of(old entries) is some(best) { entries.has((old entries)[best]) }
+  claim every earlier in old entries {
+    if earlier.verdict is :home(_) {
+      any kept in entries {
+        kept.verdict is :home(_) and kept.rowed.size <= earlier.rowed.size
+      }
+    }
+  }
 
   entry.number = (entries.last()?.number else 0) + 1
   if entries.size >= most_entries {

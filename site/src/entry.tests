@@ -29,6 +29,11 @@ test "repeats and false starts aren't news" {
   expect is_news([rowing(plan.repeated(9))], whole(plan))
 }
 
+test "getting home is news, even if the same strokes were once judged aground" {
+  latest = whole(Rhythm("P", "P"))
+  expect is_news([Entry { ..latest, verdict: :aground(32, :left) }], latest)
+}
+
 test "a full book drops its oldest trials, but not the best" {
   var entries = List<Entry>()
   for phrase in ["P.", "P", "P"] { file(edit entries, whole(Rhythm(phrase, phrase))) }

@@ -53,6 +53,16 @@ test "the pencil keeps what was really rowed, when the rhythm was edited on the 
   expect points_of(tab, ".pencil .line") == inked and not tab.is_visible(css(".strayed"))
 }
 
+test "a trial that's still undecided after six loops is logged, and the next starts on the beat" {
+  set_time_limit(120s)
+  tab = open_page()
+  tab.click("Open Lake")
+  row_for(tab, 288)
+  expect points_of(tab, ".ink .line") == points_of(tab, ".forecast .judged")
+  wait(step)
+  expect lines(tab) == ["1 rowed out 288 Load"] and points_of(tab, ".ink .line").size == 2
+}
+
 test "a trial that's left for another channel is logged where it was rowed" {
   tab = open_page()
   row_for(tab, 20)

@@ -64,6 +64,9 @@ pub fn Trial.row(edit self, pair: Pair) {
 
 // The crew always rows to the end of a loop, so the next trial can begin without losing the beat.
 pub fn Trial.is_over(self) -> Bool {
+  // Nobody is stopped in the middle of a loop, or with some of their six loops still to row.
+  claim if result { @rowed.size % 48 == 0 and (@verdict != :open or @rowed.size >= 6 * 48) }
+
   @rowed.size % seat_count == 0 and (@verdict != :open or @rowed.size >= max_loops * seat_count)
 }
 
@@ -89,6 +92,7 @@ spec fn is_rowing(rowed: [Pair], plan: Rhythm) -> Bool {
 // The trial that this rhythm makes if it's rowed from the start line, and nobody edits it.
 pub fn forecast(water: Channel, plan: Rhythm) -> Trial {
   claim is_rowing(result.rowed, plan) and result.channel == water and result.is_over()
+  claim result.rowed.size <= 6 * 48
 
   var trial = Trial(water)
   while not trial.is_over() { trial.row(plan.pair(trial.rowed.size % seat_count)) }
