@@ -138,10 +138,6 @@ fn Channel.is_well_clear(self, from: Point, to: Point) -> Bool {
   for leg in @legs() {
     if leg.covers(from, to, @half_width) {
       prove every part in 1..=parts {
-        if @is_near(from.toward(to, part), 0) returns is_near { is_near }
-      }
-
-      prove every part in 1..=parts {
         if from.toward(to, part).seen_from(finish.from, finish.heading) returns seen {
           line.has(seen)
         }
@@ -184,8 +180,6 @@ fn Leg.farthest_squared(self, seen: Bounds) -> Int {
 
   across = max(-seen.least.x, seen.most.x)
   beyond = max(max(-seen.least.y, seen.most.y - @distance), 0)
-  prove every x in -across..=across { x * x <= across * across }
-  prove every y in -beyond..=beyond { y * y <= beyond * beyond }
   across * across + beyond * beyond
 }
 

@@ -49,6 +49,4 @@ proof fn shadow_is_between(
 
   prove parts * middle == (parts - part) * first + part * last + off_x * x + off_y * y
   prove (off_x * x).abs() <= parts * unit and (off_y * y).abs() <= parts * unit
-  prove parts * min(first, last) <= (parts - part) * first + part * last <= parts * max(first, last)
-  prove min(first, last) - 2 * unit <= middle <= max(first, last) + 2 * unit
 }
