@@ -49,6 +49,17 @@ WAKE = """
   return (await tape(seconds)).left.some(sample => sample);
 """
 
+# With no sound, the page itself has to make up the seven steps that a stall took.
+SILENT_STALL = """
+  delete window.AudioContext;
+  press("Row");
+  await until(() => stepsInked() > 0 && document.querySelector(".alert"));
+  const inked = stepsInked();
+  freeze(900);
+  await until(() => stepsInked() > inked);
+  return stepsInked() - inked;
+"""
+
 # The tape's silence shows that the crew has stopped, and that the last stroke has reached the ear.
 WHOLE_TAPE = """
   await until(async () => (await tape(-1.2)).left.every(sample => !sample));
@@ -101,6 +112,9 @@ def main():
     with studio.open_page(LINK) as run:
         assert run(SLOW_HEADPHONES) > -0.01, "a stroke was drawn before it reached the ear"
         assert compare_pen_with_tape(run).startswith(SIDES[:8])
+
+    with studio.open_page(LINK) as run:
+        assert run(SILENT_STALL) >= 7, "a stall slowed the silent crew"
     print("The pen follows the sound.")
 
 

@@ -19,6 +19,14 @@ test "a step past a buoy meets whichever comes first" {
   expect Channel.reach.first_met(at(0.7, 8.39), at(0.9, 8.59)) == :on_bank(:right)
 }
 
+// Each of these steps has a hundredth of its length between the line and the bank.
+test "a step that only just makes the line is over it, wherever along the step that happens" {
+  for part in 1..100 {
+    (x, y) = (0.799 - 0.002 * F64(part), 8.501 - 0.002 * F64(part))
+    expect Channel.reach.first_met(at(x, y), at(x + 0.2, y + 0.2)) == :over_the_line
+  }
+}
+
 // The hairpin is half a circle of radius 12.5 / pi, so it comes back down at x = 7.96.
 test "banks are named as the crew sees them, even on the way back" {
   expect Channel.hairpin.spot(at(7.96, 0.2)) == :afloat

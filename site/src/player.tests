@@ -16,6 +16,35 @@ test "the pulse runs from the bow, and those who have rowed make a splash" {
   expect tab.is_visible("This browser won't make sound here, so the crew rows in silence.")
 }
 
+// The two phrases make all sixteen pairs of strokes, and run aground in their first loop.
+test "every stroke makes a splash and a tick, past the verdict and into the next trial" {
+  set_time_limit(120s)
+  (left, right) = ("....ddddPPPPSSSS", ".dPS.dPS.dPS.dPS")
+  tab = open_page(address: "/#bend/fours/{left}/{right}/480")
+  row_for(tab, 1)
+  for now in 0..56 {
+    for (letter, kind) in [(u8('d'), "dip"), (u8('P'), "pull"), (u8('S'), "shout")] {
+      var splashes = 0, ticks = 0
+      for (side, phrase) in [("left", left), ("right", right)] {
+        for rowed in 0..=now {
+          if phrase[rowed % 16] != letter { continue }
+          if rowed / 48 == now / 48 { ticks += 1 }
+          if now - rowed >= 6 { continue }
+          expect tab.is_visible(css("#rower-{side}-{rowed % 48 + 1} .splash.is-{kind}"))
+          splashes += 1
+        }
+      }
+
+      path = tab.attribute(css(".ticks.is-{kind}"), "d") else ""
+      expect path.bytes.count(command => command == 'M') == ticks
+      expect tab.count(css(".splash.is-{kind}")) == splashes
+    }
+
+    if now == 44 { expect tab.is_visible("Aground") }
+    wait(step)
+  }
+}
+
 test "an edit behind the pulse neither adds a splash nor changes one" {
   tab = open_page()
   row_for(tab, 2)
