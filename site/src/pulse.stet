@@ -65,5 +65,7 @@ pub proof fn a_change_of_pace_loses_no_time(rate: Rate, paces: [Pace]) {
   claim pulse.is_due() == (step * 60 * rate <= paces.sum())
   claim if paces.last() is some(last) { paces.sum() - last < step * 60 * rate }
 
-  if paces.size > 0 { a_change_of_pace_loses_no_time(rate, paces[..paces.size - 1]) }
+  if paces.size > 0 {
+    a_change_of_pace_loses_no_time(rate, paces[..paces.size - 1])
+  }
 }

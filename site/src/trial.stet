@@ -65,7 +65,9 @@ pub fn Trial.row(edit self, pair: Pair) {
 // The crew always rows to the end of a loop, so the next trial can begin without losing the beat.
 pub fn Trial.is_over(self) -> Bool {
   // Nobody is stopped in the middle of a loop, or with some of their six loops still to row.
-  claim if result { @rowed.size % 48 == 0 and (@verdict != :open or @rowed.size >= 6 * 48) }
+  claim if result {
+    @rowed.size % 48 == 0 and (@verdict != :open or @rowed.size >= 6 * 48)
+  }
 
   @rowed.size % seat_count == 0 and (@verdict != :open or @rowed.size >= max_loops * seat_count)
 }
