@@ -91,6 +91,17 @@ test "a trial can be pointed at, and its rhythm loaded" {
   expect points_of(tab, ".ink .line").size == 2
 }
 
+test "a short trial keeps its own rhythm when another is chosen before the restart" {
+  tab = open_page()
+  row_for(tab, 20)
+  tab.click("Pause")
+  tab.click("Rain on Tin")
+  tab.click("Restart")
+  wait(step)
+  tab.click("Load trial 1")
+  expect marks(tab, "left", 48) == "P..dP.d.P..dS...".repeat(3)
+}
+
 test "rubbing out asks first, and leaves the other channels alone" {
   tab = open_page()
   for title in ["Open Lake", "Long Reach"] {
