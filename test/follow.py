@@ -38,6 +38,21 @@ SLOW_HEADPHONES = """
   return seconds - (await tapeNode).context.outputLatency;
 """
 
+# The last strokes of the trial reach the page after another rhythm has been put on the boat.
+LOAD_LATE_TRIAL = """
+  Object.defineProperty(AudioContext.prototype, "outputLatency", { value: 1 });
+  const rhythm = () => [...document.querySelectorAll(".rower")].map(rower => rower.ariaLabel).join();
+  const rowed = rhythm();
+  press("Row");
+  await until(() => stepsInked() > 20);
+  press("Rain on Tin");
+  press("Restart");
+  await until(() => document.querySelector(".pencil"));
+  press("Load");
+  await until(() => !document.querySelector(".shelf [aria-pressed=true]"));
+  return rhythm() == rowed;
+"""
+
 # The page stops asking for beats during a pause, and a phone may suspend its sound as well.
 WAKE = """
   await (await tapeNode).context.suspend();
@@ -112,6 +127,9 @@ def main():
     with studio.open_page(LINK) as run:
         assert run(SLOW_HEADPHONES) > -0.01, "a stroke was drawn before it reached the ear"
         assert compare_pen_with_tape(run).startswith(SIDES[:8])
+
+    with studio.open_page(LINK) as run:
+        assert run(LOAD_LATE_TRIAL), "a trial was logged with a rhythm that it didn't row"
 
     with studio.open_page(LINK) as run:
         assert run(SILENT_STALL) >= 7, "a stall slowed the silent crew"

@@ -1,6 +1,7 @@
 // Ways for the page tests to find things, and to read them back.
 import browser
 import test_tabs { BrowserTab, css, open_tab, wait }
+import ./rhythm { Meter, Rhythm }
 import ./speakers { Speakers }
 
 // A test's audio thread stands still, so the tests row without sound, on the same sequencer.
@@ -45,6 +46,11 @@ pub fn marks(tab: BrowserTab, side: Str, seats: Int) -> Text {
   }
 
   letters
+}
+
+pub fn rhythm_on(tab: BrowserTab) -> Rhythm {
+  meter = Meter.from_name(tab.value("Thump")) else panic("that isn't a meter")
+  Rhythm(marks(tab, "left", 48), marks(tab, "right", 48), meter: meter)
 }
 
 // The corners of a line that's drawn on the chart, where a boat is 100 long and y runs down.
