@@ -21,6 +21,9 @@ pub fn Entry.new(run: Trial, take plan: Rhythm) -> Entry {
     :home(step) | :aground(step, _) => result.rowed == run.rowed[..step]
   }
 
+  // Load brings back just the rhythm that was rowed, unless it was edited on the way.
+  claim if run.keeps_to(old plan) { result.rhythm == old plan }
+
   rowed = run.rowed[..run.judged_steps()]
   for step, pair in rowed {
     plan.left[step % seat_count] = pair.left

@@ -1,7 +1,10 @@
 // Ways for the page tests to find things, and to read them back.
 import browser
+import random
 import test_tabs { BrowserTab, css, open_tab, wait }
-import ./rhythm { Meter, Rhythm }
+import ./channel { Channel }
+import ./rhythm { Meter, Rhythm, Stroke }
+import ./setup { Setup }
 import ./speakers { Speakers }
 
 // A test's audio thread stands still, so the tests row without sound, on the same sequencer.
@@ -48,9 +51,21 @@ pub fn marks(tab: BrowserTab, side: Str, seats: Int) -> Text {
   letters
 }
 
+// Copying a link is much quicker than reading every rower.
 pub fn rhythm_on(tab: BrowserTab) -> Rhythm {
-  meter = Meter.from_name(tab.value("Thump")) else panic("that isn't a meter")
-  Rhythm(marks(tab, "left", 48), marks(tab, "right", 48), meter: meter)
+  tab.click("Copy a link")
+  (_, code) = (tab.copied() else "").cut('#')
+  Setup.read(code else "")?.plan else panic("no link was copied")
+}
+
+pub fn link_to(water: Channel, plan: Rhythm) -> Text { "/#{Setup { water, plan, pace: 480 }.code()}" }
+
+pub fn any_rhythm(edit dice: random.Rng) -> Rhythm {
+  Rhythm {
+    left: List.filled_by(48, _ => Stroke.all[dice.below(4)]),
+    right: List.filled_by(48, _ => Stroke.all[dice.below(4)]),
+    meter: Meter.all[dice.below(2)],
+  }
 }
 
 // The corners of a line that's drawn on the chart, where a boat is 100 long and y runs down.

@@ -1,7 +1,8 @@
+import random
 import test_tabs { BrowserTab, css, open_blank_tab, wait }
-import ./helpers { NoSpeakers, marks, open_page, points_of, rhythm_on, row_for, rower_at, step }
-import ./rhythm { Meter, Pair, Rhythm }
-import ./setup { Setup }
+import ./helpers {
+  NoSpeakers, any_rhythm, link_to, marks, open_page, points_of, rhythm_on, row_for, rower_at, step,
+}
 import ./speakers { Speakers }
 
 with test_tabs, Speakers = NoSpeakers {}
@@ -104,36 +105,17 @@ test "a short trial keeps its own rhythm when another is chosen before the resta
   expect marks(tab, "left", 48) == "P..dP.d.P..dS...".repeat(3)
 }
 
-type Steps = Int where 4 <= it <= 60
-
-// The first four seats pull together, so that no trial is a false start.
-fn open_lake(stern: [Pair; 44], meter: Meter) -> BrowserTab {
-  pairs = List.filled(4, Pair { left: :pull, right: :pull }) + stern
-  plan = Rhythm { left: pairs.map(it => it.left), right: pairs.map(it => it.right), meter }
-  open_page(address: "/#{Setup { water: :lake, plan, pace: 480 }.code()}")
-}
-
-table Tool  | label: Str {
-  invention | "Limping Egret"
-  swap      | "Swap sides"
-  shift     | "Shift to the bow"
-  clear     | "Clear the boat"
-  undo      | "Undo"
-}
-
-test "Load brings back the rhythm that was rowed" (
-  stern: [Pair; 44],
-  meter: Meter,
-  steps: Steps,
-  tool: Tool,
-) {
-  tab = open_lake(stern, meter)
-  rowed = rhythm_on(tab)
+test "Load brings back the rhythm that was rowed, whatever has taken its place" {
+  tool = each("Limping Egret", "Swap sides", "Shift to the bow", "Clear the boat", "Undo")
+  steps = each(12, 40)
+  var dice = random.new(u64(tool.size * steps))
+  plan = any_rhythm(edit dice)
+  tab = open_page(address: link_to(:lake, plan))
   row_for(tab, steps)
-  tab.click(tool.label)
+  tab.click(tool)
   call_off(tab)
   tab.click("Load trial 1")
-  expect rhythm_on(tab) == rowed
+  expect rhythm_on(tab) == plan
 }
 
 test "rubbing out asks first, and leaves the other channels alone" {

@@ -6,7 +6,7 @@ import ./channel { Channel }
 import ./entry { Entry }
 import ./logbook
 import ./pulse { Pace }
-import ./rhythm
+import ./rhythm { Rhythm }
 import ./score
 import ./sequencer { Beat, Event, Orders, Sequencer }
 import ./speakers { Speakers }
@@ -35,6 +35,9 @@ pub var restarts_heard = 0
 pub live glide_ms = if @run.rowed.size > 1 { 60_000 / @pace } else { 0 }
 
 pub var has_no_sound = false
+
+// The rhythm that the latest beat came from, which the trial is logged with.
+var last_rowed = Rhythm(".", ".")
 
 var restarts = 0
 var audio: AudioContext? = none
@@ -133,7 +136,7 @@ fn play_silently() {
 fn follow(events: [Event]) {
   for event in events {
     match event {
-      :beat(beat) => row(beat)
+      :beat(beat, plan) => row(beat, plan)
       :restarted => {
         @restarts_heard += 1
         @ringing.clear()
@@ -144,8 +147,9 @@ fn follow(events: [Event]) {
 }
 
 // This is the one place where a stroke is shown and the hull is moved.
-fn row(beat: Beat) {
+fn row(beat: Beat, plan: Rhythm) {
   if @run.is_over() { begin_trial() }
+  @last_rowed = plan
   was_open = @run.verdict == :open
   @run.row(beat.pair)
   if was_open and @run.verdict != :open { log_trial() }
@@ -159,7 +163,7 @@ fn begin_trial() {
   @run = Trial(@water)
 }
 
-fn log_trial() { logbook.note(@run.channel, Entry(@run, score.plan)) }
+fn log_trial() { logbook.note(@run.channel, Entry(@run, @last_rowed)) }
 
 // The pen and the pulse are always on the same step.
 tested claim if @ringing.last() is some(beat) {

@@ -22,7 +22,9 @@ pub fn beat_at(plan: Rhythm, seat: Seat) -> Beat {
   Beat { seat, pair: plan.pair(seat), thump: thump_at(plan.meter, seat) }
 }
 
-pub type Event = beat(Beat) | restarted
+// A beat comes with the rhythm that it's from, since the boat may have another by the time it's
+// heard.
+pub type Event = beat(Beat, Rhythm) | restarted
 
 data Report { event: Event, frame: Int }
 
@@ -80,7 +82,8 @@ pub fn Sequencer.tick(edit self) -> Beat? {
 
   // Whatever is sounded will be reported, and nothing else will.
   claim match result {
-    some(beat) => @unreported == old @unreported + [Report { event: :beat(beat), frame: @frame }]
+    some(beat) => @unreported
+      == old @unreported + [Report { event: :beat(beat, @orders.rhythm), frame: @frame }]
     none => @unreported == old @unreported
   }
 
@@ -92,7 +95,7 @@ pub fn Sequencer.tick(edit self) -> Beat? {
   if not before.is_due() { return none }
 
   beat = beat_at(@orders.rhythm, before.seat)
-  @unreported.push(Report { event: :beat(beat), frame: @frame })
+  @unreported.push(Report { event: :beat(beat, @orders.rhythm), frame: @frame })
   beat
 }
 

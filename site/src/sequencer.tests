@@ -33,9 +33,9 @@ test "a beat is reported as it sounded, even if its rower has been edited since"
   sequencer.obey(Orders { ..sequencer.orders, rhythm: Rhythm(".", "S"), restarts: 1 })
   _ = beats_in(edit sequencer, 10)
   expect sequencer.report(0) == [
-    :beat(Beat { seat: 0, pair: Pair { left: :pull }, thump: :heavy }),
+    :beat(Beat { seat: 0, pair: Pair { left: :pull }, thump: :heavy }, Rhythm("P", ".")),
     :restarted,
-    :beat(Beat { seat: 0, pair: Pair { right: :shout }, thump: :heavy }),
+    :beat(Beat { seat: 0, pair: Pair { right: :shout }, thump: :heavy }, Rhythm(".", "S")),
   ]
 }
 
@@ -51,8 +51,8 @@ test "the beats that are waiting outlast any orders that aren't a restart" {
     )
   )
   expect sequencer.report(0) == [
-    :beat(Beat { seat: 0, pair: Pair { left: :pull }, thump: :heavy }),
-    :beat(Beat { seat: 1, pair: Pair { left: :dip }, thump: :silent }),
+    :beat(Beat { seat: 0, pair: Pair { left: :pull }, thump: :heavy }, Rhythm("Pd", ".")),
+    :beat(Beat { seat: 1, pair: Pair { left: :dip }, thump: :silent }, Rhythm("Pd", ".")),
   ]
 }
 

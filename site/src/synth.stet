@@ -52,7 +52,7 @@ fn Synth.advance(edit self) {
   } else {
     @ringing.last() is some(struck)
       and struck.frame == @now
-      and @sequencer.events() == waiting + [Event.beat(struck.beat)]
+      and @sequencer.events() == waiting + [Event.beat(struck.beat, @sequencer.orders.rhythm)]
   }
 
   @now += 1

@@ -97,7 +97,7 @@ test "what's heard is just the beats that are reported, however the blocks and t
 
   var levels = List.filled(heard.size, 0.0)
   for step, event in events {
-    :beat(beat) = event else panic("nobody asked for a restart")
+    :beat(beat, _) = event else panic("nobody asked for a restart")
     for now in 0..heard.size {
       levels[now] += F64(synth.kit.level([Struck { beat, frame: step * 1000 }], :right, now))
         / full_scale
