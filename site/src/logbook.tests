@@ -1,5 +1,8 @@
+import random
 import test_tabs { BrowserTab, css, open_blank_tab }
+import ./helpers { any_rhythm }
 import ./rhythm { Rhythm }
+import ./trial { Verdict, forecast }
 
 with test_tabs
 
@@ -19,4 +22,24 @@ test "a trial that clipped the bank isn't the record, though it was once saved a
     Entry { number: 1, rhythm, rowed: rhythm.repeated(48), verdict: :home(48) },
   ])
   expect tab.texts(css(".log tbody tr")) == ["1 aground 33 Load"] and tab.count(css(".won")) == 0
+}
+
+test "whatever verdicts were saved, the log has those that the strokes earn" {
+  water =
+    each(Channel.reach, Channel.bend, Channel.hairpin, Channel.eel, Channel.corners, Channel.lake)
+  var dice = random.new(u64(Int(water))), saved = List<Entry>(), earned = List<Text>()
+  for number in 1..=6 {
+    drawn = any_rhythm(edit dice)
+    rhythm = if number > 3 { Rhythm { ..drawn, left: drawn.right } } else { drawn }
+    verdict = [Verdict.open, Verdict.home(288), Verdict.aground(288, :left)][number % 3]
+    saved.push(Entry { number, rhythm, rowed: rhythm.repeated(288), verdict })
+    earned.push(match forecast(water, rhythm).verdict {
+      :open => "{number} rowed out 288 Load"
+      :home(step) => "{number} home {step} Load"
+      :aground(step, _) => "{number} aground {step} Load"
+    })
+  }
+
+  lines = open_with(water, saved).texts(css(".log tbody tr"))
+  expect lines.map(line => line.replace("best ", "")) == earned.reversed()
 }
