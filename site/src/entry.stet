@@ -1,5 +1,6 @@
 // What the logbook keeps of a trial, and which trials it keeps.
 import json { Json }
+import ./channel { Channel }
 import ./compass { length }
 import ./hull
 import ./rhythm { Pair, Rhythm, seat_count }
@@ -33,6 +34,13 @@ pub fn Entry.new(run: Trial, take plan: Rhythm) -> Entry {
   Entry { number: 0, rhythm: plan, rowed, verdict: run.verdict }
 }
 
+// The entry as it would be logged if its strokes were rowed today.
+pub fn Entry.judged_again(self, water: Channel) -> Entry {
+  var run = Trial(water)
+  for pair in @rowed { run.row(pair) }
+  Entry { ..Entry(run, @rhythm), number: @number }
+}
+
 pub fn Entry.is_home(self) -> Bool { @verdict is :home(_) }
 
 pub fn Entry.was_edited(self) -> Bool { @rowed != @rhythm.repeated(@rowed.size) }
@@ -55,7 +63,6 @@ pub fn is_news(entries: [Entry], entry: Entry) -> Bool {
 
   is_false_start = entry.verdict == :open and entry.rowed.sum(hull.push_of) < length
   not is_false_start and not entries.any(earlier => {
-    // A saved trial may be from when only the ends of steps were judged, and have another verdict.
     (entry.verdict == :open or entry.verdict == earlier.verdict)
       and earlier.rowed.size >= entry.rowed.size
       and earlier.rowed[..entry.rowed.size] == entry.rowed

@@ -7,7 +7,14 @@ import ./entry { Entry, file, is_news }
 data Book { pages: Map<Channel, List<Entry>> = Map() }
 Book is Json
 
-live book = storage.slot("logbook", Book {})
+live book = storage.slot("logbook", Book {}, from_text: read_book)
+
+// A saved verdict isn't trusted, since another version of the page may have given it.
+fn read_book(text: Str) -> Book? {
+  var found = try json.try_decode<Book>(text)
+  for water, edit page in found.pages { page = page.map(saved => saved.judged_again(water)) }
+  found
+}
 
 // The number of the trial that's being pointed at in the log, whose pencil line stands out.
 pub var pointed: Int? = none
