@@ -32,6 +32,23 @@ test "Undo brings back the rhythm that a link replaced, and a reload leaves it s
   expect marks(tab, "left", 4) == "Pd.d"
 }
 
+test "the rhythm that a link replaced can be had back on the next visit" {
+  open_page().click(rower_at("left", 2))
+  tab = open_tab("/#lake/fours/S/d/300")
+  tab.reload()
+  expect marks(tab, "left", 4) == "SSSS"
+  tab.press("ctrl+z")
+  expect marks(tab, "left", 4) == "Pd.d"
+}
+
+test "choosing a channel in an older tab doesn't save its rhythm over a newer one" {
+  (older, newer) = (open_page(), open_page())
+  newer.click(rower_at("left", 2))
+  older.click("The Eel")
+  newer.reload()
+  expect marks(newer, "left", 4) == "Pd.d" and newer.texts(css(".notes h2")) == ["The Eel"]
+}
+
 test "a link that's been cut short changes nothing, and says so" {
   tab = open_tab("/#lake/fours/SSS")
   expect tab.is_visible("That link's rhythm couldn't be read.") and marks(tab, "left", 4) == "P..d"
