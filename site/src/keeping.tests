@@ -1,5 +1,7 @@
-import test_tabs { css, open_tab }
-import ./helpers { marks, open_page, points_of, rower_at }
+import random
+import test_tabs { BrowserTab, css, open_tab }
+import ./helpers { any_rhythm, link_to, marks, open_page, points_of, rhythm_on, rower_at }
+import ./rhythm { Rhythm }
 
 with test_tabs
 
@@ -59,4 +61,49 @@ test "editing goes on when nothing can be saved" {
   tab.set_storage_full(true)
   tab.click(rower_at("left", 2))
   expect marks(tab, "left", 4) == "Pd.d"
+}
+
+type Move = compose | link | invention | clear | channel | reload | reload_and_undo
+
+fn make(move: Move, tab: BrowserTab, edit dice: random.Rng) {
+  match move {
+    :compose => tab.click(rower_at("left", 1 + dice.below(48)))
+    :link => tab.visit(link_to(:lake, any_rhythm(edit dice)))
+    :invention => tab.click("Rain on Tin")
+    :clear => if not tab.is_disabled("Clear the boat") { tab.click("Clear the boat") }
+    :channel => tab.click(["The Eel", "Long Reach"][dice.below(2)])
+    :reload => tab.reload()
+    :reload_and_undo => {
+      tab.reload()
+      tab.press("ctrl+z")
+    }
+  }
+}
+
+test "whatever two tabs do, the next visit can get back every rhythm that was composed" {
+  set_time_limit(300s)
+  var dice = random.new(u64(each(0..4))), composed = List<Rhythm>()
+  tabs = [open_page(), open_page()]
+  for _ in 0..20 {
+    tab = tabs[dice.below(2)]
+    move = if dice.below(3) == 0 { Move.compose } else { Move.all[dice.below(Move.all.size)] }
+
+    // An edit takes the place of the draft that it was made from.
+    if move == :compose {
+      draft = rhythm_on(tab)
+      composed.retain(plan => plan != draft)
+    }
+
+    make(move, tab, edit dice)
+    if move == :compose { composed.push(rhythm_on(tab)) }
+  }
+
+  next = open_tab("/")
+  var found: List<Rhythm> = [rhythm_on(next)]
+  while not next.is_disabled("Undo") {
+    next.click("Undo")
+    found.push(rhythm_on(next))
+  }
+
+  expect composed.size > 1 and composed.count(plan => not found.has(plan)) == 0
 }
