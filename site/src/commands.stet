@@ -53,6 +53,9 @@ pub view Help() {
       <p>
         "On the boat, the arrow keys move between rowers, and Enter clicks one. Type D, P, S or a full stop to write a dip, a pull, a shout or a rest."
       </p>
+      <p>
+        "If another rhythm takes the place of yours, Undo brings yours back, even on a later visit."
+      </p>
       <shortcuts.Sheet commands={@commands}/>
     </div>
   </dialog.Dialog>

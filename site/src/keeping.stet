@@ -6,6 +6,7 @@ import widgets/toasts
 import ./player
 import ./score
 import ./setup { Setup }
+import ./spares
 
 live current = Setup { water: player.water, plan: score.plan, pace: player.pace }
 live saved = storage.slot<Setup?>("setup", none)
@@ -17,11 +18,22 @@ task keep {
     adopt(last)
   }
 
+  var kept = @current
   follow_links()
   loop {
-    kept = @current
     await until @current != kept
-    @saved.set(@current)
+    save(@current, kept)
+    kept = @current
+  }
+}
+
+// The saved rhythm may be another tab's. It only gives way to a new rhythm, and is then kept as a
+// spare.
+fn save(latest: Setup, before: Setup) {
+  if latest.plan == before.plan {
+    @saved.change(it => it = Setup { ..latest, plan: it?.plan else latest.plan })
+  } else if @saved.change(it => replace(edit it, latest)) is some(replaced) {
+    if replaced.plan != before.plan { spares.keep(replaced.plan) }
   }
 }
 
@@ -32,10 +44,7 @@ action follow_links() {
   loop {
     await until not router.fragment().is_empty()
     match Setup.read(router.fragment()) {
-      some(linked) => {
-        adopt(linked)
-        @saved.set(linked)
-      }
+      some(linked) => adopt(linked)
       none => toasts.show("That link's rhythm couldn't be read.", kind: :error)
     }
 
@@ -45,7 +54,7 @@ action follow_links() {
 }
 
 fn adopt(chosen: Setup) {
-  score.write(chosen.plan)
+  score.switch_to(chosen.plan)
   player.set_pace(chosen.pace)
   player.choose(chosen.water)
 }

@@ -31,7 +31,7 @@ action ask_to_rub_out() {
 }
 
 pub fn load(trial: Entry) {
-  score.write(trial.rhythm)
+  score.switch_to(trial.rhythm)
   player.restart()
 }
 

@@ -43,7 +43,7 @@ view Sketch(invention: Invention) {
   <button
     class="ghost"
     aria-pressed={score.plan == invention.rhythm}
-    on.click={score.write(invention.rhythm)}
+    on.click={score.switch_to(invention.rhythm)}
   >
     <svg viewBox={@frame.view_box()} aria-hidden="true"><path d={plot.track(@hulls)}/></svg>
     {invention.name}

@@ -2,6 +2,7 @@
 import extra/undo
 import ./inventions
 import ./rhythm { Meter, Rhythm, Rower, Seat, Spacing, Stroke, seat_count }
+import ./spares
 
 pub var plan = inventions.first_light
 pub var history = undo.History<Rhythm>.new()
@@ -18,11 +19,23 @@ var drag: Drag? = none
 pub fn set_brush(chosen: Stroke?) { @brush = chosen }
 pub fn set_spacing(chosen: Spacing) { @spacing = chosen }
 
-// Takes up the rhythm from an earlier visit, which isn't a step to undo.
-pub fn resume(take last: Rhythm) { @plan = last }
+// Takes up the rhythm from an earlier visit. Undo goes back from there through the spares.
+pub fn resume(take last: Rhythm) {
+  for spare in spares.all {
+    if spare != last { @history.record(spare) }
+  }
 
-// Replaces the rhythm, as a step that can be undone.
-pub fn write(take next: Rhythm) {
+  @plan = last
+}
+
+// Puts a whole other rhythm on the boat, and keeps the one that was there.
+pub fn switch_to(take next: Rhythm) {
+  if next != @plan { spares.keep(@plan) }
+  write(next)
+}
+
+// Changes the rhythm, as a step that can be undone.
+fn write(take next: Rhythm) {
   @drag = none
   if next == @plan { return }
   @history.record(@plan)
@@ -70,12 +83,16 @@ task end_drags {
 pub fn swap_sides() { write(@plan.swapped()) }
 pub fn shift_to_bow() { write(@plan.shifted(seat_count - 1)) }
 pub fn shift_to_stern() { write(@plan.shifted(1)) }
-pub fn clear() { write(@plan.cleared()) }
+pub fn clear() { switch_to(@plan.cleared()) }
 pub fn set_meter(meter: Meter) { write(Rhythm { ..@plan, meter }) }
 
 pub fn undo_edit() {
   @drag = none
+  undone = @plan
   @history.undo(edit @plan)
+
+  // Going back to a spare leaves a whole rhythm behind, and not just an edit.
+  if spares.all.has(@plan) { spares.keep(undone) }
 }
 
 pub fn redo_edit() {
