@@ -77,6 +77,14 @@ test "a trial that's left for another channel is logged where it was rowed" {
   expect lines(tab) == ["1 called off 20 Load"]
 }
 
+test "a drawing that's under way is left in pencil when the page is reloaded" {
+  tab = open_page()
+  tab.click("Open Lake")
+  row_for(tab, 20)
+  tab.reload()
+  expect lines(tab) == ["1 called off 20 Load"]
+}
+
 test "a trial can be pointed at, and its rhythm loaded" {
   tab = open_page()
   for name in ["Even Keel", "Rain on Tin"] {
