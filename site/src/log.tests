@@ -85,6 +85,31 @@ test "a drawing that's under way is left in pencil when the page is reloaded" {
   expect lines(tab) == ["1 called off 20 Load"]
 }
 
+type Ending = restart | channel | link | reload | close
+
+test "however a trial ends, what the pen drew is left in pencil, once" {
+  (ending, is_paused) = (Ending.all[each(0..Ending.all.size)], each(false, true))
+  tab = open_page()
+  tab.click("Open Lake")
+  row_for(tab, 8)
+  tab.click("Swap sides")
+  wait(step * 8)
+  if is_paused { tab.click("Pause") }
+  inked = points_of(tab, ".ink .line")
+  match ending {
+    :restart => tab.click("Restart")
+    :channel => tab.click("Long Reach")
+    :link => tab.visit("/#reach/fours/P/P/480")
+    :reload => tab.reload()
+    :close => tab.close()
+  }
+
+  wait(step)
+  next = open_page()
+  next.click("Open Lake")
+  expect lines(next).size == 1 and points_of(next, ".pencil .line") == inked
+}
+
 test "a trial can be pointed at, and its rhythm loaded" {
   tab = open_page()
   for name in ["Even Keel", "Rain on Tin"] {
