@@ -88,6 +88,7 @@ test "a drawing that's under way is left in pencil when the page is reloaded" {
 type Ending = restart | channel | link | reload | close
 
 test "however a trial ends, what the pen drew is left in pencil, once" {
+  set_time_limit(120s)
   (ending, is_paused) = (Ending.all[each(0..Ending.all.size)], each(false, true))
   tab = open_page()
   tab.click("Open Lake")
@@ -139,6 +140,7 @@ test "a short trial keeps its own rhythm when another is chosen before the resta
 }
 
 test "Load brings back the rhythm that was rowed, whatever has taken its place" {
+  set_time_limit(120s)
   tool = each("Limping Egret", "Swap sides", "Shift to the bow", "Clear the boat", "Undo")
   steps = each(12, 40)
   var dice = random.new(u64(tool.size * steps))

@@ -163,6 +163,14 @@ fn begin_trial() {
   @run = Trial(@water)
 }
 
+// The browser may bring the page back just as it was, so the trial isn't ended.
+task log_on_leaving {
+  loop {
+    await Window.wait_for(["pagehide"])
+    if @run.verdict == :open { log_trial() }
+  }
+}
+
 fn log_trial() { logbook.note(@run.channel, Entry(@run, @last_rowed)) }
 
 // The pen and the pulse are always on the same step.
