@@ -68,3 +68,12 @@ test "every channel's start and finish are on the chart, and its water goes on p
 
   expect points_of(tab, ".water") == [(0.0, 6000.0), (0.0, 0.0), (0.0, -850.0), (0.0, -6850.0)]
 }
+
+test "a long trial's number is on the chart" {
+  set_time_limit(120s)
+  tab = open_page(address: "/#lake/fours/P/P/480")
+  row_for(tab, 96)
+  for control in ["Pause", "Restart", "Clear the boat"] { tab.click(control) }
+  wait(1s)
+  expect tab.bounding_box(css(".pencil text")).y > tab.bounding_box(css(".chart")).y
+}
