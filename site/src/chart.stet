@@ -71,14 +71,11 @@ view Water(water: Channel) {
 
 view Pencil(trial: Entry) {
   live hulls = hull.course(trial.rowed)
-  live end = @hulls[trial.rowed.size]
-
-  // The numbers stand at three distances, since trials often end close together.
-  live label = @end.at.moved(@end.heading, @frame.size * (1 + trial.number % 3) / 36)
+  live label = @frame.label_at(@hulls[trial.rowed.size], trial.number)
 
   <g class="pencil" class.pointed={logbook.pointed == trial.number}>
     <path class="line" d={plot.track(@hulls)}/>
-    <text transform={plot.pose(@label, 0)} font-size={plot.size_of(@frame.size / 30)}>
+    <text transform={plot.pose(@label, 0)} font-size={plot.size_of(@frame.label_size())}>
       {trial.number}
     </text>
   </g>

@@ -58,7 +58,9 @@ pub fn rhythm_on(tab: BrowserTab) -> Rhythm {
   Setup.read(code else "")?.plan else panic("no link was copied")
 }
 
-pub fn link_to(water: Channel, plan: Rhythm) -> Text { "/#{Setup { water, plan, pace: 480 }.code()}" }
+pub fn link_to(water: Channel, plan: Rhythm) -> Text {
+  "/#{Setup { water, plan, pace: 480 }.code()}"
+}
 
 pub fn any_rhythm(edit dice: random.Rng) -> Rhythm {
   Rhythm {

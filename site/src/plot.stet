@@ -39,11 +39,23 @@ pub fn ticks(rowed: [Pair], hulls: [Hull], stroke: Stroke) -> Text {
 }
 
 // The square of the world that the chart shows.
-pub data Frame { center: Point, size: Int }
+pub data Frame { center: Point, size: Int } where size >= 0
 
 pub fn Frame.view_box(self) -> Text {
   corner = Point { x: @center.x - @size / 2, y: @center.y + @size / 2 }
   "{place(corner)} {size_of(@size)} {size_of(@size)}"
+}
+
+pub fn Frame.label_size(self) -> Int { @size / 30 }
+
+// Where a trial's number goes. They stand at three distances, since trials often end close
+// together.
+pub fn Frame.label_at(self, end: Hull, number: Int) -> Point {
+  // The whole number is on the chart.
+  claim (result.x - @center.x).abs() + @label_size() <= @size / 2
+  claim (result.y - @center.y).abs() + @label_size() <= @size / 2
+
+  end.at.moved(end.heading, @size * (1 + number % 3) / 36)
 }
 
 const margin = length * 12 / 10
