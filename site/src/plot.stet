@@ -55,7 +55,12 @@ pub fn Frame.label_at(self, end: Hull, number: Int) -> Point {
   claim (result.x - @center.x).abs() + @label_size() <= @size / 2
   claim (result.y - @center.y).abs() + @label_size() <= @size / 2
 
-  end.at.moved(end.heading, @size * (1 + number % 3) / 36)
+  ahead = end.at.moved(end.heading, @size * (1 + number % 3) / 36)
+  room = @size / 2 - @label_size()
+  Point {
+    x: ahead.x.clamp(@center.x - room, @center.x + room),
+    y: ahead.y.clamp(@center.y - room, @center.y + room),
+  }
 }
 
 const margin = length * 12 / 10
