@@ -128,6 +128,14 @@ test "a trial can be pointed at, and its rhythm loaded" {
   expect points_of(tab, ".ink .line").size == 2
 }
 
+test "the keyboard can point at a trial too" {
+  tab = open_page()
+  row_for(tab, 20)
+  call_off(tab)
+  tab.focus("Load trial 1")
+  expect tab.texts(css(".pencil.pointed text")) == ["1"]
+}
+
 test "a short trial keeps its own rhythm when another is chosen before the restart" {
   tab = open_page()
   row_for(tab, 20)
