@@ -43,3 +43,21 @@ test "whatever verdicts were saved, the log has those that the strokes earn" {
   lines = open_with(water, saved).texts(css(".log tbody tr"))
   expect lines.map(line => line.replace("best ", "")) == earned.reversed()
 }
+
+test "the line that stands out is the trial's that the pointer or the focus is on" {
+  var dice = random.new(1), saved = List<Entry>()
+  for number in 1..=7 {
+    rhythm = any_rhythm(edit dice)
+    saved.push(Entry { number, rhythm, rowed: rhythm.repeated(20), verdict: :open })
+  }
+
+  tab = open_with(:lake, saved)
+  has_mouse = each(true, false)
+  for _ in 0..30 {
+    number = dice.below(8)
+    target = if number == 0 { "Rub out" } else { "Load trial {number}" }
+    if has_mouse { tab.hover(target) } else { tab.focus(target) }
+    expect tab.texts(css(".pencil.pointed text")).join(" ")
+      == if number == 0 { "" } else { "{number}" }
+  }
+}
