@@ -63,6 +63,8 @@ pub view TrialLog() {
             cell={Cell}
             on.pointerenter={logbook.point_at(row.record.number)}
             on.pointerleave={logbook.point_at(none)}
+            on.focusin={logbook.point_at(row.record.number)}
+            on.focusout={logbook.point_at(none)}
           />
         }
       </data_table.Table>
