@@ -30,6 +30,18 @@ test "on a phone the boat runs down the page, and the chart stays in view" {
   expect tab.is_visible("Load trial 1") and not tab.overflows_horizontally(css(".margin"))
 }
 
+test "in a narrow window, the Up key doesn't take the focus under the top bar" {
+  set_time_limit(120s)
+  tab = open_tab("/")
+  tab.resize(800, 600)
+  tab.focus(rower_at("left", 48))
+  for seat in reverse 24..48 {
+    tab.press("up")
+    expect not tab.bounding_box(rower_at("left", seat))
+      .overlaps(tab.bounding_box(css(".transport")))
+  }
+}
+
 test "random use breaks nothing" {
   set_time_limit(180s)
   tab = open_tab("/")
