@@ -42,6 +42,22 @@ test "in a narrow window, the Up key doesn't take the focus under the top bar" {
   }
 }
 
+test "whatever has the focus can be seen, at any size" {
+  set_time_limit(180s)
+  (width, height) = each((340, 600), (640, 400), (860, 700), (1280, 700))
+  tab = open_tab("/")
+  tab.resize(width, height)
+  tab.focus(rower_at("left", 48))
+  to_bow = if width <= 860 { "up" } else { "left" }
+  for (key, times) in [(to_bow, 24), ("tab", 22), ("shift+tab", 22)] {
+    for _ in 0..times {
+      tab.press(key)
+      (focused, bar) = (tab.bounding_box(css(":focus")), tab.bounding_box(css(".transport")))
+      expect max(bar.y + bar.height, 0.0) < focused.y + focused.height / 2.0 < F64(height)
+    }
+  }
+}
+
 test "random use breaks nothing" {
   set_time_limit(180s)
   tab = open_tab("/")
