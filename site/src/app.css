@@ -36,4 +36,7 @@ header p { margin: 0; color: var(--pencil) }
   main > :global(.berth) { grid-column: 1; order: 1 }
   main > :global(.margin) { grid-column: 2; order: 1 }
   header { display: contents }
+
+  /* The transport stays at the top, so whatever is scrolled to has to stop below it. */
+  main :global(:not(.transport *)) { scroll-margin-top: 4.3rem }
 }
