@@ -26,11 +26,9 @@ STALL = """
   press("Pause");
 """
 
-# With these headphones, eight strokes are still on their way to the ear when the crew stops.
+# With these headphones, sixteen strokes are still on their way to the ear when the crew stops.
 SLOW_HEADPHONES = """
-  Object.defineProperty(AudioContext.prototype, "outputLatency", {
-    get() { return Math.min(1, 48000 / this.sampleRate) },
-  });
+  Object.defineProperty(AudioContext.prototype, "outputLatency", { value: 2 });
   press("Row");
   await until(() => stepsInked() > 0);
   const seconds = await secondsTaped();
