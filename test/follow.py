@@ -26,9 +26,12 @@ STALL = """
   press("Pause");
 """
 
-# With these headphones, sixteen strokes are still on their way to the ear when the crew stops.
+# With these headphones, eight strokes or more are still on their way to the ear when the crew stops.
 SLOW_HEADPHONES = """
-  Object.defineProperty(AudioContext.prototype, "outputLatency", { value: 2 });
+  window.AudioContext = class extends AudioContext {
+    constructor() { super({ sampleRate: %d }) }
+    get outputLatency() { return %f }
+  };
   press("Row");
   await until(() => stepsInked() > 0);
   const seconds = await secondsTaped();
@@ -122,9 +125,10 @@ def main():
     as_written = "".join("=" if side == SIDES[step % 48] else "x" for step, side in enumerate(heard))
     assert re.fullmatch("=+x+", as_written), f"the sides weren't swapped once, in mid-course: {as_written}"
 
-    with studio.open_page(LINK) as run:
-        assert run(SLOW_HEADPHONES) > -0.01, "a stroke was drawn before it reached the ear"
-        assert compare_pen_with_tape(run).startswith(SIDES[:8])
+    for rate, delay in [(96_000, 1), (48_000, 2), (44_100, 1), (16_000, 4)]:
+        with studio.open_page(LINK) as run:
+            assert run(SLOW_HEADPHONES % (rate, delay)) > -0.01, f"at {rate} Hz, a stroke was drawn before it was heard"
+            assert compare_pen_with_tape(run).startswith(SIDES[:8 * delay])
 
     with studio.open_page(LINK) as run:
         assert run(LOAD_LATE_TRIAL), "a trial was logged with a rhythm that it didn't row"
