@@ -108,7 +108,7 @@ fn play_aloud(context: AudioContext) {
 // Wireless headphones can be a few steps behind, so the picture waits for them.
 fn frames_to_the_ear(context: AudioContext) -> Size {
   if context.state != :running or not context.supports("outputLatency") { return 0 }
-  (context.output_latency * context.sample_rate).to_int_clamped(0, 48_000)
+  (context.output_latency * context.sample_rate).to_int_clamped(0, Size.largest())
 }
 
 // With no sound, the same sequencer runs here, a slice of time at once.
