@@ -80,6 +80,7 @@ pub fn Rhythm.swapped(self) -> Rhythm {
 // Moves every stroke some seats toward the stern. Those that fall off come round to the bow.
 pub fn Rhythm.shifted(self, seats: Seat) -> Rhythm {
   claim every seat in 0..seat_count { result.pair((seat + seats) % seat_count) == @pair(seat) }
+  claim result.meter == @meter
 
   Rhythm { left: rotated(@left, seats), right: rotated(@right, seats), meter: @meter }
 }
@@ -93,6 +94,7 @@ pub type Spacing = Int where 1 <= it <= seat_count
 
 // Gives a stroke to a rower, and to those on the same side who are a multiple of `spacing` away.
 pub fn Rhythm.give(edit self, rower: Rower, stroke: Stroke, spacing: Spacing = seat_count) {
+  claim @meter == old @meter
   claim every other: Rower {
     is_reached = other.side == rower.side and other.seat % spacing == rower.seat % spacing
     @stroke(other) == if is_reached { stroke } else { (old self).stroke(other) }
