@@ -56,10 +56,14 @@ pub fn Entry.outcome(self) -> Str {
 
 // A false start isn't worth a line, and nor is a loop that's only going over an earlier one.
 pub fn is_news(entries: [Entry], entry: Entry) -> Bool {
-  // A result is only left out if the log has it already.
+  // Apart from a false start, a trial is only left out if the log has all its strokes and its
+  // result.
   claim result
-    or entry.verdict == :open
-    or any earlier in entries { earlier.verdict == entry.verdict }
+    or (entry.verdict == :open and entry.rowed.sum(hull.push_of) < 100_000)
+    or any earlier in entries {
+      (entry.verdict == :open or earlier.verdict == entry.verdict)
+        and every step, pair in entry.rowed { earlier.rowed.get(step) == pair }
+    }
 
   is_false_start = entry.verdict == :open and entry.rowed.sum(hull.push_of) < length
   not is_false_start and not entries.any(earlier => {
@@ -92,8 +96,15 @@ pub fn best_of(entries: [Entry]) -> Size? {
 pub fn file(edit entries: List<Entry>, take entry: Entry) {
   claim entries.size > 0 and entries[entries.size - 1].rowed == old entry.rowed
   claim entries[entries.size - 1].verdict == old entry.verdict
+  claim entries[entries.size - 1].rhythm == old entry.rhythm
   claim entries.size
     == if old entries.size < most_entries { old entries.size + 1 } else { old entries.size }
+
+  // Only a full page loses a trial. That's its oldest, or the next if the oldest is the best.
+  claim every at, earlier in old entries {
+    entries.has(earlier)
+      or (old entries.size >= 7 and at == if best_of(old entries) == 0 { 1 } else { 0 })
+  }
 
   // Nobody loses their record.
   claim if best_of(old entries) is some(best) { entries.has((old entries)[best]) }

@@ -1,10 +1,11 @@
 import random
 import test_tabs { BrowserTab, css, open_blank_tab }
-import ./helpers { any_rhythm }
+import ./helpers { NoSpeakers, any_rhythm, row_for }
 import ./rhythm { Rhythm }
+import ./speakers { Speakers }
 import ./trial { Verdict, forecast }
 
-with test_tabs
+with test_tabs, Speakers = NoSpeakers {}
 
 fn open_with(water: Channel, take saved: List<Entry>) -> BrowserTab {
   var kept = Book {}
@@ -44,14 +45,19 @@ test "whatever verdicts were saved, the log has those that the strokes earn" {
   expect lines.map(line => line.replace("best ", "")) == earned.reversed()
 }
 
-test "the line that stands out is the trial's that the pointer or the focus is on" {
+fn open_full_lake() -> BrowserTab {
   var dice = random.new(1), saved = List<Entry>()
   for number in 1..=7 {
     rhythm = any_rhythm(edit dice)
     saved.push(Entry { number, rhythm, rowed: rhythm.repeated(20), verdict: :open })
   }
 
-  tab = open_with(:lake, saved)
+  open_with(:lake, saved)
+}
+
+test "the line that stands out is the trial's that the pointer or the focus is on" {
+  var dice = random.new(2)
+  tab = open_full_lake()
   has_mouse = each(true, false)
   for _ in 0..30 {
     number = dice.below(8)
@@ -60,4 +66,11 @@ test "the line that stands out is the trial's that the pointer or the focus is o
     expect tab.texts(css(".pencil.pointed text")).join(" ")
       == if number == 0 { "" } else { "{number}" }
   }
+}
+
+test "a new trial takes the place of just one in a full log" {
+  tab = open_full_lake()
+  row_for(tab, 24)
+  tab.reload()
+  expect tab.texts(css(".pencil text")) == ["2", "3", "4", "5", "6", "7", "8"]
 }
