@@ -65,6 +65,10 @@ function press(label) {
   [...document.querySelectorAll("button")].find(button => button.textContent == label).click();
 }
 
+function isPaused() {
+  return document.querySelector(".go").textContent == "Row";
+}
+
 function stepsInked() {
   return document.querySelector(".ink .line").getAttribute("d").split("L").length - 1;
 }
