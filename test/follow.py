@@ -7,12 +7,7 @@ further, and gets the same verdict.
 import re
 
 import studio
-
-# Each seat has one dip, on a side that follows no pattern, so a lost or repeated stroke shows.
-SIDES = "LRRLLLRLRRRLRLLRRLRLLLRRLRRRLLRLRLLRRRLLLRLRRLLR"
-LEFT, RIGHT = ("".join("d" if side == own else "." for side in SIDES) for own in "LR")
-LINK = f"#lake/fours/{LEFT}/{RIGHT}/480"
-STEP_SECONDS = 60 / 480
+from dips import LINK, SIDES, STEP_SECONDS, WHOLE_TAPE, energy, sides_inked
 
 # The first stall is longer than a loop. The swap and the pause each arrive while beats are waiting.
 STALL = """
@@ -76,16 +71,6 @@ SILENT_STALL = """
   return stepsInked() - inked;
 """
 
-# The tape's silence shows that the crew has stopped, and that the last stroke has reached the ear.
-WHOLE_TAPE = """
-  await until(async () => (await tape(-1.2)).left.every(sample => !sample));
-  return tape();
-"""
-
-
-def energy(samples):
-    return sum(sample * sample for sample in samples) / len(samples)
-
 
 def sides_heard(recording):
     """The thump is the same in both ears, so any difference between them is a stroke."""
@@ -97,11 +82,6 @@ def sides_heard(recording):
         else:
             sides += "L" if energy(left) > energy(right) else "R"
     return sides.rstrip(".")
-
-
-def sides_inked(run):
-    path = run("return document.querySelector('.ticks.is-dip').getAttribute('d')")
-    return "".join("L" if float(tip) < float(root) else "R" for root, tip in re.findall(r"M(\S+) \S+?L(\S+) ", path))
 
 
 def compare_pen_with_tape(run):

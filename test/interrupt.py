@@ -1,6 +1,11 @@
 #!/usr/bin/env python3
 """Suspends the real sound in Chromium, as a phone does for a call."""
+import itertools
+import json
+import random
+
 import studio
+from dips import LINK, SIDES, STEP_SECONDS, WHOLE_TAPE, energy, sides_inked
 
 CALL_ON_THE_BEND = """
   press("Row");
@@ -12,11 +17,60 @@ CALL_ON_THE_BEND = """
   return document.querySelector(".log tbody").innerText;
 """
 
+# Gives the times on the tape between which nobody had asked the crew to row.
+ANY_CALL = """
+  const [delay, comesBack, isHidden, isFrozen] = %s;
+  const inked = stepsInked(), setTimer = setTimeout;
+  press("Row");
+  await until(() => stepsInked() > inked);
+
+  // A browser holds up the timers of a page that's hidden behind a call.
+  if (isHidden) window.setTimeout = (go, wait) => setTimer(go, Math.max(wait, 600));
+  await new Promise(go => setTimer(go, delay));
+  const { context } = await tapeNode, suspended = context.suspend();
+  if (isFrozen) freeze(300);
+  await suspended;
+  const from = await secondsTaped();
+  window.setTimeout = setTimer;
+  await until(isPaused);
+
+  if (comesBack) {
+    await secondsTaped();
+    await context.resume();
+    await until(async () => await secondsTaped() > from + 0.5);
+  }
+  return [from, await secondsTaped()];
+"""
+
+
+def strokes_heard(recording):
+    """The time and side of each stroke. A pause takes them off the beat, so this looks for their starts."""
+    left, right, rate = recording["left"], recording["right"], recording["rate"]
+    strokes, at, length = [], 0, round(0.9 * STEP_SECONDS * rate)
+    while at < len(left):
+        if abs(left[at] - right[at]) > 0.1:
+            strokes.append((at / rate, "L" if energy(left[at:at + length]) > energy(right[at:at + length]) else "R"))
+            at += length
+        at += 1
+    return strokes
+
 
 def main():
     with studio.open_page("#bend/fours/P.../P..d/600") as run:
         log = run(CALL_ON_THE_BEND).split()
         assert log == ["1", "home", "best", "121", "Load"], f"a call spoiled the trial: {log}"
+
+    dice = random.Random(1)
+    calls = [[dice.randrange(30, 155), *kind] for kind in itertools.product([False, True], repeat=3) for _ in range(2)]
+    with studio.open_page(LINK) as run:
+        pauses = [run(ANY_CALL % json.dumps(call)) for call in calls]
+        strokes, inked = strokes_heard(run(WHOLE_TAPE)), sides_inked(run)
+    heard = "".join(side for _, side in strokes)
+    assert heard == inked == (SIDES * 6)[:len(heard)], f"a stroke was skipped or repeated:\nheard {heard}\ninked {inked}"
+
+    # A stroke that had only just begun takes a few milliseconds to get loud.
+    for call, (start, end) in zip(calls, pauses):
+        assert not any(start + 0.01 < time < end for time, _ in strokes), f"the crew rowed unasked after {call}"
     print("The crew waits for the sound.")
 
 
