@@ -67,6 +67,17 @@ action wake_audio() {
   await context.resume() catch _ { @is_playing = false }
 }
 
+// The crew can't row while the sound is suspended, and only goes on when Row is pressed.
+task pause_with_the_sound {
+  run while @has_begun and not @has_no_sound
+
+  context = @audio else return
+  loop {
+    _ = await context.next_statechange()
+    if context.state != :running { @is_playing = false }
+  }
+}
+
 pub fn set_pace(chosen: Pace) { @pace = chosen }
 
 pub fn restart() { @restarts += 1 }
@@ -101,7 +112,13 @@ fn play_aloud(context: AudioContext) {
     (sent, lag) = (@orders, frames_to_the_ear(context))
     (events, is_idle) = await kept.run((edit it) => it.exchange(sent, lag))
     follow(events)
-    if is_idle { await until @orders != sent } else { await sleep(12ms) }
+
+    // New orders don't wait for the timer, which the browser holds up while the page is hidden.
+    if is_idle {
+      await until @orders != sent
+    } else {
+      await race(() => await until @orders != sent, () => await sleep(12ms))
+    }
   }
 }
 
