@@ -47,3 +47,13 @@ test "undoing in the middle of a drag ends the drag" {
   tab.pointer_up()
   expect marks(tab, "left", 6) == "P..dP."
 }
+
+test "X and ? work while a drop-down has the focus" {
+  tab = open_page(address: "/#bend/fours/P.../P..d/480")
+  tab.type("Repeat edits", "Edit every 8th")
+  tab.press_in("Repeat edits", "x")
+  expect marks(tab, "left", 4) == "P..d" and marks(tab, "right", 4) == "P..."
+  expect tab.value("Repeat edits") == "8"
+  tab.press_in("Thump", "?")
+  expect tab.has_text(role(:dialog), "Row or pause")
+}
