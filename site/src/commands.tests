@@ -1,5 +1,5 @@
 import test_tabs { css, role, wait }
-import ./helpers { NoSpeakers, marks, open_page, pulse_of, rower_at, step }
+import ./helpers { NoSpeakers, marks, open_page, pulse_of, row_for, rower_at, step }
 import ./speakers { Speakers }
 
 with test_tabs, Speakers = NoSpeakers {}
@@ -56,4 +56,39 @@ test "X and ? work while a drop-down has the focus" {
   expect tab.value("Repeat edits") == "8"
   tab.press_in("Thump", "?")
   expect tab.has_text(role(:dialog), "Row or pause")
+}
+
+test "every shortcut works wherever Tab takes the focus" {
+  set_time_limit(300s)
+  tab = open_page(address: "/#lake/fours/PS../P..d/480")
+  row_for(tab, 12)
+  tab.click("Restart")
+  tab.focus("Pace")
+  for _ in 0..60 {
+    wait(step)
+    tab.press("r")
+    wait(step / 2)
+    expect pulse_of(tab) == "rower-left-1"
+    for key in ["x", "["] { tab.press(key) }
+    expect tab.name_of(rower_at("right", 1)) == "Seat 1, right: shout"
+    for key in ["x", "]"] { tab.press(key) }
+    expect marks(tab, "left", 2) == "PS"
+
+    tab.press("?")
+    tab.click("Close")
+    expect tab.value("Repeat edits") == "48" and tab.value("Thump") == "fours"
+    if tab.is_focused("Load trial 1") { break }
+    tab.press("tab")
+  }
+
+  expect tab.is_focused("Load trial 1")
+}
+
+test "Space, Enter and the arrows belong to a drop-down" {
+  (label, next) = each(("Repeat edits", "24"), ("Thump", "threes"))
+  tab = open_page()
+  tab.press_in(label, "down")
+  expect tab.value(label) == next
+  tab.press(each("space", "enter"))
+  expect tab.is_visible("Row") and tab.is_focused(label)
 }
