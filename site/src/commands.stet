@@ -22,8 +22,16 @@ var shows_help = false
 
 pub fn show_help() { @shows_help = true }
 
+// A drop-down counts as a text field, but Space is the only shortcut that a closed one needs.
+fn is_for_a_field(key: KeyEvent) -> Bool {
+  // Inside `:is`, a browser that doesn't know `:open` passes over it.
+  key.in_text_field
+    and (key.key == " " or Window.find("select:focus:not(:is(:open))", "").is_empty())
+}
+
 pub fn press(key: KeyEvent) {
-  match @listener.press(key, @commands) else return {
+  heard = KeyEvent { ..key, in_text_field: is_for_a_field(key) }
+  match @listener.press(heard, @commands) else return {
     :play | :restart | :swap if key.repeat => {}
     :play => player.play_or_pause()
     :restart => player.restart()
