@@ -8,9 +8,17 @@ import ./trial { Trial, Verdict, max_loops }
 
 // More pencil lines than this would hide each other.
 pub const most_entries = 7
+pub const most_pins = 3
 
 // `rowed` has the steps that were heard, up to the verdict. `rhythm` is the last loop of them.
-pub data Entry { key number: Int, rhythm: Rhythm, rowed: List<Pair>, verdict: Verdict }
+pub data Entry {
+  key number: Int,
+  rhythm: Rhythm,
+  rowed: List<Pair>,
+  verdict: Verdict,
+  is_pinned: Bool = false,
+}
+
 pub Entry is Json
 
 // The seats that a short trial never reached are filled in from `plan`.
@@ -36,9 +44,11 @@ pub fn Entry.new(run: Trial, take plan: Rhythm) -> Entry {
 
 // The entry as it would be logged if its strokes were rowed today.
 pub fn Entry.judged_again(self, water: Channel) -> Entry {
+  claim result.number == @number and result.is_pinned == @is_pinned
+
   var run = Trial(water)
   for pair in @rowed { run.row(pair) }
-  Entry { ..Entry(run, @rhythm), number: @number }
+  Entry { ..Entry(run, @rhythm), number: @number, is_pinned: @is_pinned }
 }
 
 pub fn Entry.is_home(self) -> Bool { @verdict is :home(_) }
@@ -92,21 +102,46 @@ pub fn best_of(entries: [Entry]) -> Size? {
   entries.find_where(entry => entry.is_home() and entry.rowed.size == fewest)
 }
 
-// Numbers the entry and adds it. To make room, the oldest one goes, unless it's the best.
+pub fn pins_in(entries: [Entry]) -> Size { entries.count(entry => entry.is_pinned) }
+
+spec fn is_spared(entries: [Entry], at: Size) -> Bool {
+  entries[at].is_pinned or best_of(entries) == at
+}
+
+// The position of the oldest trial that's neither pinned nor the best.
+fn next_to_go(entries: [Entry]) -> Size? {
+  claim if result is some(at) { at < entries.size and not is_spared(entries, at) }
+  claim every older in 0..(result else entries.size) { is_spared(entries, older) }
+  claim result is not none or entries.size <= pins_in(entries) + 1
+
+  best = best_of(entries)
+  for at, entry in entries {
+    if not entry.is_pinned and best != at { return at }
+  }
+
+  none
+}
+
+// Numbers the entry and adds it. A full page drops one to make room.
 pub fn file(edit entries: List<Entry>, take entry: Entry) {
   claim entries.size > 0 and entries[entries.size - 1].rowed == old entry.rowed
   claim entries[entries.size - 1].verdict == old entry.verdict
   claim entries[entries.size - 1].rhythm == old entry.rhythm
-  claim entries.size
-    == if old entries.size < most_entries { old entries.size + 1 } else { old entries.size }
 
-  // Only a full page loses a trial. That's its oldest, or the next if the oldest is the best.
-  claim every at, earlier in old entries {
-    entries.has(earlier)
-      or (old entries.size >= 7 and at == if best_of(old entries) == 0 { 1 } else { 0 })
+  // Three pins always leave a trial that can go.
+  claim if old entries.size < most_entries {
+    entries.size == old entries.size + 1
+  } else if pins_in(old entries) <= 3 {
+    entries.size == old entries.size
   }
 
-  // Nobody loses their record.
+  // Only a full page loses a trial, and that's its oldest that's neither pinned nor the best.
+  claim every at, earlier in old entries {
+    entries.has(earlier) or (old entries.size >= 7 and next_to_go(old entries) == at)
+  }
+
+  // Nobody loses a pinned trial, or their record.
+  claim every earlier in old entries { not earlier.is_pinned or entries.has(earlier) }
   claim if best_of(old entries) is some(best) { entries.has((old entries)[best]) }
   claim every earlier in old entries {
     if earlier.verdict is :home(_) {
@@ -117,9 +152,35 @@ pub fn file(edit entries: List<Entry>, take entry: Entry) {
   }
 
   entry.number = (entries.last()?.number else 0) + 1
-  if entries.size >= most_entries {
-    _ = entries.remove(if best_of(entries) == 0 { 1 } else { 0 })
+  if entries.size >= most_entries and next_to_go(entries) is some(at) { _ = entries.remove(at) }
+  entries.push(entry)
+}
+
+// Pins or unpins the trial with this number, if it's still there. Returns false for a pin too many.
+pub fn set_pin(edit entries: List<Entry>, number: Int, is_pinned: Bool) -> Bool {
+  spec found = (old entries).find_where(entry => entry.number == number)
+  claim result
+    == not (found is some(at)
+      and is_pinned
+      and not (old entries)[at].is_pinned
+      and pins_in(old entries) >= 3)
+  claim pins_in(entries) <= max(pins_in(old entries), 3)
+
+  // No trial is dropped, and nothing changes but that one's pin.
+  claim entries.size == old entries.size
+  claim every at, earlier in old entries {
+    entries[at] == if result and found == at { Entry { ..earlier, is_pinned } } else { earlier }
   }
 
-  entries.push(entry)
+  at = entries.find_where(entry => entry.number == number) else return true
+  if is_pinned and not entries[at].is_pinned and pins_in(entries) >= most_pins { return false }
+  entries[at].is_pinned = is_pinned
+  true
+}
+
+pub fn rub_out(edit entries: List<Entry>) {
+  claim every earlier in old entries { entries.has(earlier) == earlier.is_pinned }
+  claim entries.size == pins_in(old entries)
+
+  entries.retain(entry => entry.is_pinned)
 }

@@ -40,3 +40,49 @@ test "a full book drops its oldest trials, but not the best" {
   for _ in 0..7 { file(edit entries, whole(Rhythm("P", "."))) }
   expect entries.map(entry => entry.number) == [2, 5, 6, 7, 8, 9, 10]
 }
+
+type Deed = log(is_home: Bool, steps: u8) | pin(row: u8) | unpin(row: u8) | rub_out
+
+// A trial that didn't get home has no time.
+data Note { number: Int, time: u8?, is_pinned: Bool = false }
+
+fn note_in(edit notes: List<Note>, time: u8?) {
+  number = (notes.map(note => note.number).max() else 0) + 1
+  if notes.size == 7 {
+    best = notes
+      .filter(note => note.time is not none)
+      .min_by(note => (note.time else 0, note.number))?.number
+    oldest = notes.filter(note => not note.is_pinned and best != note.number)[0].number
+    notes.retain(note => note.number != oldest)
+  }
+
+  notes.push(Note { number, time })
+}
+
+test "a page that starts full agrees with a plain list, through any pins" (deeds: List<Deed>) {
+  var entries = List<Entry>(), notes = List<Note>()
+  rhythm = Rhythm("P", "P")
+  for deed in List.filled(7, Deed.log(false, 1)) + deeds {
+    match deed {
+      :log(is_home, steps) => {
+        verdict = if is_home { Verdict.home(steps) } else { Verdict.open }
+        file(edit entries, Entry { number: 0, rhythm, rowed: rhythm.repeated(steps), verdict })
+        note_in(edit notes, if is_home { steps } else { none })
+      }
+      :pin(row) | :unpin(row) => if not notes.is_empty() {
+        (at, wanted) = (row % notes.size, deed is :pin(_))
+        notes[at].is_pinned = wanted
+        is_allowed = notes.count(note => note.is_pinned) <= 3
+        if not is_allowed { notes[at].is_pinned = false }
+        expect set_pin(edit entries, notes[at].number, wanted) == is_allowed
+      }
+      :rub_out => {
+        rub_out(edit entries)
+        notes = notes.filter(note => note.is_pinned)
+      }
+    }
+
+    expect entries.map(it => (it.number, it.is_pinned))
+      == notes.map(it => (it.number, it.is_pinned))
+  }
+}
