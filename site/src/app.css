@@ -25,6 +25,9 @@ h1 {
 }
 header p { margin: 0; color: var(--pencil) }
 
+/* In their usual corner, a toast that asks for an unpinning would cover the pins. */
+main { --toasts-inset: auto auto 1rem 1rem }
+
 /* On a narrow screen the boat runs down the page, and the margin stays in view beside it. */
 @media (max-width: 860px) {
   main {

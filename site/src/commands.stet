@@ -64,6 +64,9 @@ pub view Help() {
       <p>
         "If another rhythm takes the place of yours, Undo brings yours back, even on a later visit."
       </p>
+      <p>
+        "Each channel keeps seven trials, and you can pin three of them so that they stay. Click a trial's pin, or press Enter on it."
+      </p>
       <shortcuts.Sheet commands={@commands}/>
     </div>
   </dialog.Dialog>

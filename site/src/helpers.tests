@@ -29,6 +29,12 @@ pub fn row_for(tab: BrowserTab, steps: Int) {
   wait(step * steps - step / 2)
 }
 
+pub fn call_off(tab: BrowserTab) {
+  tab.click("Pause")
+  tab.click("Restart")
+  wait(step)
+}
+
 // The seat that the pulse is on, as the id of its left rower.
 pub fn pulse_of(tab: BrowserTab) -> Text? { tab.attribute(css(".pulse .left"), "id") }
 

@@ -6,6 +6,10 @@ p { margin: 0; line-height: 1.3; color: var(--pencil) }
 mark { padding: 0 0.25rem; background: rgb(247 207 61 / 0.5); color: inherit }
 small { display: block; font-style: italic; line-height: 1; color: var(--pencil) }
 
+.numbered { display: flex; align-items: center; gap: 0.2rem }
+[aria-pressed="false"] :global(svg) { rotate: 45deg; color: var(--pencil) }
+[aria-pressed="true"] :global(svg) { fill: currentColor }
+
 .log :global(.data-table) { margin: 0 }
 .log :global(:is(div, table, thead, tr, th, td)) { background: none }
 .log :global(:is(th, td)) { height: 2.2rem; padding: 0 0.3rem; border-color: rgb(29 42 82 / 0.2) }
@@ -15,5 +19,6 @@ small { display: block; font-style: italic; line-height: 1; color: var(--pencil)
 /* The margin on a phone has no room for the arrows of the columns that aren't sorted. */
 @media (max-width: 500px) {
   .log :global(:is(th, td)) { padding: 0 0.15rem; font-size: 0.85rem }
+  .log :global(td) { white-space: normal }
   .log :global(th:not([aria-sort$="ending"]) svg) { display: none }
 }

@@ -1,7 +1,9 @@
 // The table of this channel's earlier trials.
 import fields
+import icons { Icon }
 import extra/data_table
 import widgets/dialog
+import widgets/toasts
 import ./entry { Entry }
 import ./logbook
 import ./player
@@ -12,6 +14,7 @@ pub Line is fields.Fields
 
 live entries = logbook.entries(player.water)
 live best = entry.best_of(@entries).map(at => @entries[at].number)
+live pins = entry.pins_in(@entries)
 
 fn line_of(trial: Entry) -> Line {
   Line { number: trial.number, outcome: trial.outcome(), steps: trial.rowed.size }
@@ -22,11 +25,25 @@ action ask_to_rub_out() {
 
   water = player.water
   if await dialog.confirm(
-    "Rub out every trial on {water.title}?",
+    "Rub out every {if @pins > 0 { "unpinned " } else { "" }}trial on {water.title}?",
+    detail: if @pins > 0 {
+      "{@pins.with_noun("pinned trial", "pinned trials")} will stay."
+    } else {
+      ""
+    },
     accept: "Rub them out",
     is_destructive: true,
   ) {
     logbook.rub_out(water)
+  }
+}
+
+fn pin_or_unpin(trial: Entry) {
+  if not logbook.set_pin(player.water, trial.number, not trial.is_pinned) {
+    toasts.show(
+      "Only {entry.most_pins} of a channel's trials can be pinned. Unpin one first.",
+      kind: :warning,
+    )
   }
 }
 
@@ -47,7 +64,7 @@ pub view TrialLog() {
   <section class="log" aria-label="Earlier trials">
     <header>
       <h2>"Earlier trials"</h2>
-      if not @entries.is_empty() {
+      if @entries.size > @pins {
         <button class="ghost small" on.click={ask_to_rub_out()}>"Rub out"</button>
       }
     </header>
@@ -76,10 +93,11 @@ view Cell(line: Line, field: Text) {
   trial = @entries.first_where(it => it.number == line.number) else return
 
   match field {
-    "number" => "{line.number}"
+    "number" => <span class="numbered"><Pin trial={trial}/>"{line.number}"</span>
     "outcome" => {
       <span class.home={trial.is_home()}>{line.outcome}</span>
       if @best == line.number { " " <mark>"best"</mark> }
+      if trial.is_pinned { " " <em>"pinned"</em> }
       if trial.was_edited() { " " <small>"edited on the way"</small> }
     }
     "steps" => "{line.steps}"
@@ -87,4 +105,15 @@ view Cell(line: Line, field: Text) {
       "Load"
     </button>
   }
+}
+
+view Pin(trial: Entry) {
+  <button
+    class="ghost icon small"
+    aria-label="Pin trial {trial.number}"
+    aria-pressed={trial.is_pinned}
+    on.click={pin_or_unpin(trial)}
+  >
+    <Icon name={icons.pin}/>
+  </button>
 }

@@ -29,4 +29,11 @@ pub fn note(water: Channel, latest: Entry) {
   }
 }
 
-pub fn rub_out(water: Channel) { _ = @book.change(it => it.pages.swap_remove(water)) }
+// Returns false if the channel has no pin to spare.
+pub fn set_pin(water: Channel, number: Int, is_pinned: Bool) -> Bool {
+  @book.change(it => entry.set_pin(edit it.pages.get_or_insert(water, []), number, is_pinned))
+}
+
+pub fn rub_out(water: Channel) {
+  @book.change(it => entry.rub_out(edit it.pages.get_or_insert(water, [])))
+}

@@ -1,16 +1,21 @@
 import random
-import test_tabs { BrowserTab, css, open_blank_tab }
-import ./helpers { NoSpeakers, any_rhythm, row_for }
+import test_tabs { BrowserTab, css, open_blank_tab, wait }
+import ./helpers { NoSpeakers, any_rhythm, call_off, open_page, pulse_of, row_for }
 import ./rhythm { Rhythm }
 import ./speakers { Speakers }
 import ./trial { Verdict, forecast }
 
 with test_tabs, Speakers = NoSpeakers {}
 
-fn open_with(water: Channel, take saved: List<Entry>) -> BrowserTab {
+fn open_with(water: Channel, take saved: List<Entry>, is_phone: Bool = false) -> BrowserTab {
   var kept = Book {}
   kept.pages[water] = saved
   tab = open_blank_tab()
+  if is_phone {
+    tab.add_touch_screen()
+    tab.resize(390, 800)
+  }
+
   tab.store(:local, "logbook", json.encode(kept))
   tab.visit("/")
   tab.click(css("[role=tab]:nth-child({Int(water) + 1})"))
@@ -73,4 +78,103 @@ test "a new trial takes the place of just one in a full log" {
   row_for(tab, 24)
   tab.reload()
   expect tab.texts(css(".pencil text")) == ["2", "3", "4", "5", "6", "7", "8"]
+}
+
+// The log's numbers from the oldest on, with a star for each row that says it's pinned.
+fn numbers(tab: BrowserTab) -> Text {
+  tab.texts(css(".log tbody tr"))
+    .reversed()
+    .map(line => "{line.cut(' ').0}{if line.contains("pinned") { "*" } else { "" }}")
+    .join(" ")
+}
+
+test "pins hold in a tab that was already open, and after a reload" {
+  (first, second) = (open_full_lake(), open_page())
+  for number in [1, 3] { first.click("Pin trial {number}") }
+  for name in ["Even Keel", "Rain on Tin"] {
+    second.click(name)
+    row_for(second, 20)
+    call_off(second)
+  }
+
+  for tab in [first, second] {
+    expect numbers(tab) == "1* 3* 5 6 7 8 9"
+    tab.reload()
+    expect numbers(tab) == "1* 3* 5 6 7 8 9"
+  }
+}
+
+// Trial 1 got home in 121 steps, and the rest ran aground.
+fn open_full_bend(is_phone: Bool = false) -> BrowserTab {
+  var saved = List<Entry>()
+  for right in ["P..d", "P...", "d...", "S...", "....", "PP..", "PPP."] {
+    rhythm = Rhythm("P...", right)
+    file(edit saved, Entry(forecast(:bend, rhythm), rhythm))
+  }
+
+  open_with(:bend, saved, is_phone: is_phone)
+}
+
+test "three pins and the best outlast a new trial, and only the pins outlast Rub out" {
+  refusal = "Only 3 of a channel's trials can be pinned. Unpin one first."
+  tab = open_full_bend()
+  for number in 2..=4 { tab.click("Pin trial {number}") }
+  expect not tab.is_visible(refusal)
+  tab.click("Pin trial 5")
+  expect tab.is_visible(refusal) and numbers(tab) == "1 2* 3* 4* 5 6 7"
+  row_for(tab, 66)
+  tab.click("Pause")
+  expect numbers(tab) == "1 2* 3* 4* 6 7 8"
+
+  tab.click("Rub out")
+  expect tab.has_text(css("dialog"), "3 pinned trials will stay.")
+  tab.click("Cancel")
+  expect numbers(tab) == "1 2* 3* 4* 6 7 8" and tab.is_visible("best")
+  tab.click("Rub out")
+  tab.click("Rub them out")
+  expect numbers(tab) == "2* 3* 4*" and not tab.is_visible("best") and not tab.is_visible("Rub out")
+
+  tab.click("Pin trial 3")
+  expect numbers(tab) == "2* 3 4*" and tab.is_visible("Rub out")
+}
+
+test "a trial that another tab pins while Rub out is asking stays" {
+  (first, second) = (open_full_lake(), open_page())
+  first.click("Rub out")
+  expect not first.has_text(css("dialog"), "pinned")
+  second.click("Pin trial 6")
+  first.click("Rub them out")
+  expect numbers(first) == "6*" and numbers(second) == "6*"
+}
+
+test "Enter pins and unpins, and neither the focus nor the beat is disturbed" {
+  tab = open_full_lake()
+  tab.type("Pace", "480")
+  row_for(tab, 1)
+  tab.focus("Pin trial 1")
+  for seat in 2..=7 {
+    tab.press("enter")
+    wait(helpers.step)
+    expect tab.attribute("Pin trial 1", "aria-pressed") == "{seat % 2 == 0}"
+    expect pulse_of(tab) == "rower-left-{seat}"
+  }
+
+  expect numbers(tab) == "1 2 3 4 5 6 7"
+}
+
+test "a finger pins and unpins, and the log still fits a phone" {
+  set_time_limit(120s)
+  tab = open_full_bend(is_phone: true)
+  for number in [1, 2, 3, 2] { tab.tap("Pin trial {number}") }
+  expect numbers(tab) == "1* 2 3* 4 5 6 7"
+  expect tab.bounding_box(css(".log table")).width <= tab.bounding_box(css(".margin")).width
+}
+
+test "trials that were saved before there were pins are all kept, unpinned" {
+  tab = open_full_bend()
+  saved = (tab.stored(:local, "logbook") else "").replace(`,"is_pinned":false`, "")
+  expect not saved.contains("pinned")
+  tab.store(:local, "logbook", saved)
+  tab.reload()
+  expect numbers(tab) == "1 2 3 4 5 6 7"
 }
