@@ -1,4 +1,4 @@
-import test_tabs { css, open_blank_tab, open_tab }
+import test_tabs { BrowserTab, css, open_blank_tab, open_tab }
 import ./helpers { NoSpeakers, marks, row_for, rower_at }
 
 with test_tabs, Speakers = NoSpeakers {}
@@ -64,4 +64,21 @@ test "random use breaks nothing" {
   tab.click("Row")
   tab.run_random_steps(60)
   expect tab.count(css(".rower")) == 96
+}
+
+fn is_above_the_fold(tab: BrowserTab, selector: Str, height: Int) -> Bool {
+  boxes = tab.bounding_boxes(css(selector))
+  not boxes.is_empty() and boxes.all(box => box.y >= 0.0 and box.y + box.height <= F64(height))
+}
+
+test "at 1366 by 650, the rowers, the chart and its buttons are in view as the boat gets home" {
+  set_time_limit(180s)
+  tab = open_tab("/#bend/fours/P.../P..d/480")
+  tab.resize(1366, 650)
+  row_for(tab, 121)
+  tab.click("Pause")
+  expect tab.is_visible("Home in 121")
+  for selector in [".rower", ".chart", ".chart button", ".chart text"] {
+    expect is_above_the_fold(tab, selector, 650)
+  }
 }
