@@ -82,3 +82,25 @@ test "at 1366 by 650, the rowers, the chart and its buttons are in view as the b
     expect is_above_the_fold(tab, selector, 650)
   }
 }
+
+test "the boat and the chart fit any wide window, with or without the warning above them" {
+  set_time_limit(120s)
+  tab = open_tab("/")
+  if each(false, true) { row_for(tab, 1) }
+  for width in [1200, 1280, 1366, 1536, 1920, 2560] {
+    for height in [650, 720, 800, 950, 1300] {
+      tab.resize(width, height)
+      expect is_above_the_fold(tab, ".rower, .chart, .chart button", height)
+      expect tab.bounding_box(css(".chart")).height > 0.3 * F64(height)
+    }
+  }
+}
+
+test "the boat and the chart fit a middling window, where the tools take two rows" {
+  set_time_limit(120s)
+  tab = open_tab("/")
+  for (width, height) in [(900, 700), (1024, 650), (1180, 650), (1180, 820)] {
+    tab.resize(width, height)
+    expect is_above_the_fold(tab, ".rower, .chart, .chart button", height)
+  }
+}
