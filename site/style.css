@@ -25,11 +25,9 @@
 }
 
 /* Squared paper, with a heavier line at every fifth square. */
-body {
+html {
   --fine: rgb(70 140 150 / 0.085);
   --heavy: rgb(70 140 150 / 0.14);
-  min-height: 100dvh;
-  color: var(--ink);
   background:
     linear-gradient(var(--heavy) 1px, transparent 0) 0 0 / 70px 70px,
     linear-gradient(90deg, var(--heavy) 1px, transparent 0) 0 0 / 70px 70px,
@@ -37,6 +35,7 @@ body {
     linear-gradient(90deg, var(--fine) 1px, transparent 0) 0 0 / 14px 14px,
     var(--paper);
 }
+body { color: var(--ink); background: none }
 
 /* A stroke has one color, wherever it's drawn. */
 .is-rest { --stroke: var(--rest) }

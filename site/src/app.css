@@ -28,6 +28,11 @@ header p { margin: 0; color: var(--pencil) }
 /* In their usual corner, a toast that asks for an unpinning would cover the pins. */
 main { --toasts-inset: auto auto 1rem 1rem }
 
+/* In a wide window, the margin gets whatever height is left. */
+@media (width > 1180px) {
+  main { display: flex; flex-direction: column; height: 100dvh }
+}
+
 /* On a narrow screen the boat runs down the page, and the margin stays in view beside it. */
 @media (max-width: 860px) {
   main {

@@ -21,7 +21,7 @@
   border: 0;
 }
 .waters :global([role="tab"]) { padding-inline: 0.15rem; white-space: nowrap }
-.plot { height: clamp(22rem, 100dvh - 11vw - 13.2rem, 44rem); margin: 0; padding: 0 }
+.plot { margin: 0; padding: 0 }
 .won { display: inline-flex; margin-left: -0.25rem; color: var(--home) }
 .won :global(svg) { width: 0.8rem; height: 0.8rem; fill: currentColor }
 
@@ -39,7 +39,15 @@
 .pen::before { border-top: 2px solid var(--ink) }
 .lead::before { border-top: 1px solid var(--pencil) }
 
+/* The chart ends with the window, and the notes and the log run on below it. */
+@media (width > 1180px) {
+  .margin { flex: 1; min-height: 0; grid-template-rows: minmax(0, 1fr) }
+  .side { align-self: start; padding-bottom: 0.9rem }
+  .waters { display: grid; grid-template: min-content minmax(12rem, 44rem) / minmax(0, 1fr) }
+}
+
 @media (860px < width <= 1180px) {
+  .plot { height: clamp(12rem, 100dvh - 11vw - 15.8rem, 44rem) }
   .margin { grid-template-columns: minmax(0, 1fr) minmax(0, 2.1fr) }
   .side:last-child { grid-column: 1 / -1; grid-template-columns: subgrid; align-items: start }
   .key { order: -1 }
