@@ -25,11 +25,12 @@ def serve():
 
 
 @contextlib.contextmanager
-def open_page(link=""):
+def open_page(link="", size=(800, 600)):
     """Gives a function that runs JavaScript in a new visitor's page. That may use await and return."""
     signal.signal(signal.SIGALRM, signal.default_int_handler)
     signal.alarm(120)
     with chromium.open_tab() as tab:
+        tab.call("Emulation.setDeviceMetricsOverride", width=size[0], height=size[1], deviceScaleFactor=1, mobile=False)
         tab.call("Page.setBypassCSP", enabled=True)
         tab.call("Page.addScriptToEvaluateOnNewDocument", source=(HERE / "tape.js").read_text())
         tab.visit(serve() + link)
