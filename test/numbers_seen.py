@@ -17,7 +17,7 @@ COVERS = """
       for (const across of [0.2, 0.5, 0.8]) for (const down of [0.25, 0.5, 0.75]) {
         const top = document.elementFromPoint(x + across * width, y + down * height);
         if (isZoomed && !top?.matches(".chart *")) continue;
-        if (top != number) found.add(`${top?.closest("[class]").classList} over ${number.textContent}`);
+        if (top?.parentNode != number.parentNode) found.add(`${top?.closest("[class]").classList} over ${number.textContent}`);
       }
     }
   }

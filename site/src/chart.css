@@ -2,7 +2,7 @@
   position: relative;
   height: 100%;
   min-height: 0;
-  overflow: hidden;
+  overflow: clip;
   border: 1.5px solid var(--ink);
 }
 svg { display: block; width: 100%; height: 100%; overflow: visible }
@@ -34,28 +34,27 @@ path { fill: none; stroke-linecap: round; stroke-linejoin: round }
 }
 .little-boat circle { fill: #e3b341 }
 
-@media (prefers-reduced-motion: reduce) {
-  .world { transition: none }
-}
+.pencil path { stroke: #77736b; stroke-width: 1.2; opacity: 0.8; vector-effect: non-scaling-stroke }
+.pencil.pointed path { stroke: #2b2925; stroke-width: 3.5 }
 
-.pencil { color: #77736b }
-.pencil path {
-  stroke: currentColor;
-  stroke-width: 1.2;
-  opacity: 0.8;
-  vector-effect: non-scaling-stroke;
-}
-.pencil text {
+.numbers { position: absolute; inset: 0; color: var(--pencil); pointer-events: none }
+.numbers g { transition: translate 450ms ease-out }
+.numbers circle { fill: var(--paper) }
+.numbers text {
   fill: currentColor;
+  font-size: 42px;
   font-style: italic;
-  stroke: var(--paper);
-  stroke-width: 0.25em;
-  paint-order: stroke;
   text-anchor: middle;
   dominant-baseline: central;
 }
-.pencil.pointed { color: #2b2925; font-weight: bold }
-.pencil.pointed path { stroke-width: 3.5 }
+.numbers .pointed { color: #2b2925; font-weight: bold }
+
+/* This is how the picture under them moves when a zoom button is pressed. */
+:global(.gliding) ~ .numbers { transition: scale 200ms ease-out, translate 200ms ease-out }
+
+@media (prefers-reduced-motion: reduce) {
+  .world, .numbers, .numbers g { transition: none !important }
+}
 
 .stamp {
   position: absolute;

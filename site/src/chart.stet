@@ -1,5 +1,5 @@
 // The plot in the margin: the channel, the course that the rhythm would take, and the pen's line.
-import extra/zoomable { Zoomable }
+import extra/zoomable { Zoom, Zoomable }
 import ./channel { Channel }
 import ./compass { Point, degree, length }
 import ./entry { Entry }
@@ -14,7 +14,8 @@ import ./trial { Trial }
 
 live bends = player.water.legs().map(leg => leg.from).filter(point => point.y >= -length)
 live earlier = logbook.entries(player.water)
-live pencilled = @earlier.flat_map(entry => places(hull.course(entry.rowed)))
+live courses = @earlier.map(entry => hull.course(entry.rowed))
+live pencilled = @courses.flat_map(course => places(course))
 
 // The steps after a forecast's verdict are left out, so that the chart holds still during edits.
 live dotted = places(player.forecast.hulls[..=player.forecast.judged_steps()])
@@ -23,11 +24,12 @@ live frame = plot.frame_around(@bends + @pencilled + @dotted + places(player.run
 fn places(hulls: [Hull]) -> List<Point> { hulls.map(hull => hull.at) }
 
 pub view Chart() {
+  var zoom = Zoom.new()
   live scale = 1000.0 / plot.size_of(@frame.size)
   live center = (plot.size_of(-@frame.center.x), plot.size_of(@frame.center.y))
 
   <div class="chart">
-    <Zoomable label="The chart" fills={true} most={4.0} key={player.water}>
+    <Zoomable label="The chart" fills={true} most={4.0} zoom={edit @zoom}>
       <svg viewBox="-500 -500 1000 1000" role="img" aria-label="The course on {player.water.title}">
         <g class="world" style.transform="scale({@scale}) translate({@center.0}px, {@center.1}px)">
           <Water water={player.water}/>
@@ -47,6 +49,7 @@ pub view Chart() {
     if not player.run.keeps_to(score.plan) {
       <p class="strayed">"Edited on the way. The next trial will follow the dots."</p>
     }
+    <Numbers zoom={@zoom}/>
   </div>
 }
 
@@ -70,15 +73,32 @@ view Water(water: Channel) {
 }
 
 view Pencil(trial: Entry) {
-  live hulls = hull.course(trial.rowed)
-  live label = @frame.label_at(@hulls[trial.rowed.size], trial.number)
-
   <g class="pencil" class.pointed={logbook.pointed == trial.number}>
-    <path class="line" d={plot.track(@hulls)}/>
-    <text transform={plot.pose(@label, 0)} font-size={plot.size_of(@frame.label_size())}>
-      {trial.number}
-    </text>
+    <path class="line" d={plot.track(hull.course(trial.rowed))}/>
   </g>
+}
+
+// The numbers lie over everything, even the stamp, so they have to follow the zoom by themselves.
+view Numbers(zoom: Zoom) {
+  live labels = plot.spread_out(@courses.map(course => @frame.label_at(course[course.size - 1])))
+
+  <svg
+    class="numbers"
+    viewBox="-500 -500 1000 1000"
+    aria-hidden="true"
+    style.scale="{zoom.scale}"
+    style.translate="{(0.5 - zoom.x) * zoom.scale * 100.0}% {(0.5 - zoom.y) * zoom.scale * 100.0}%"
+  >
+    for i, trial in @earlier {
+      <g
+        class.pointed={logbook.pointed == trial.number}
+        style.translate="{@labels[i].x}px {-@labels[i].y}px"
+      >
+        <circle r="26"/>
+        <text>{trial.number}</text>
+      </g>
+    }
+  </svg>
 }
 
 view Forecast(trial: Trial) {

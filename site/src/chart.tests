@@ -1,5 +1,5 @@
 import test_tabs { css, wait }
-import ./helpers { NoSpeakers, open_page, points_of, pulse_of, row_for, rower_at, step }
+import ./helpers { NoSpeakers, call_off, open_page, points_of, pulse_of, row_for, rower_at, step }
 import ./speakers { Speakers }
 
 with test_tabs, Speakers = NoSpeakers {}
@@ -75,5 +75,20 @@ test "a long trial's number is on the chart" {
   row_for(tab, 96)
   for control in ["Pause", "Restart", "Clear the boat"] { tab.click(control) }
   wait(1s)
-  expect tab.bounding_box(css(".pencil text")).y > tab.bounding_box(css(".chart")).y
+  expect tab.bounding_box(css(".numbers text")).y > tab.bounding_box(css(".chart")).y
+}
+
+test "a number stays just beyond its line's end as the chart is zoomed and moved" {
+  set_time_limit(120s)
+  tab = open_page(address: "/#reach/fours/P/P/480")
+  row_for(tab, 16)
+  call_off(tab)
+  for key in ["0", "+", "left", "up", "+", "right", "down"] {
+    tab.press_in("The chart", key)
+    wait(1s)
+    (line, number) =
+      (tab.bounding_box(css(".pencil .line")), tab.bounding_box(css(".numbers circle")))
+    expect (line.x + line.width / 2.0 - number.x - number.width / 2.0).abs() < 1.0
+    expect number.height < line.y - number.y < 2.2 * number.height
+  }
 }

@@ -116,7 +116,7 @@ test "a trial can be pointed at, and its rhythm loaded" {
 
   row_for(tab, 3)
   tab.hover("Load trial 1")
-  expect tab.texts(css(".pencil.pointed text")) == ["1"]
+  expect tab.texts(css(".numbers .pointed text")) == ["1"]
   tab.click("Load trial 1")
   expect marks(tab, "left", 8) == "P.d.P.dd"
   wait(step / 2)
@@ -128,7 +128,7 @@ test "the keyboard can point at a trial too" {
   row_for(tab, 20)
   call_off(tab)
   tab.focus("Load trial 1")
-  expect tab.texts(css(".pencil.pointed text")) == ["1"]
+  expect tab.texts(css(".numbers .pointed text")) == ["1"]
 }
 
 test "a short trial keeps its own rhythm when another is chosen before the restart" {

@@ -68,8 +68,9 @@ test "the line that stands out is the trial's that the pointer or the focus is o
     number = dice.below(8)
     target = if number == 0 { "Rub out" } else { "Load trial {number}" }
     if has_mouse { tab.hover(target) } else { tab.focus(target) }
-    expect tab.texts(css(".pencil.pointed text")).join(" ")
+    expect tab.texts(css(".numbers .pointed text")).join(" ")
       == if number == 0 { "" } else { "{number}" }
+    expect tab.count(css(".pencil.pointed")) == min(number, 1)
   }
 }
 
@@ -77,7 +78,7 @@ test "a new trial takes the place of just one in a full log" {
   tab = open_full_lake()
   row_for(tab, 24)
   tab.reload()
-  expect tab.texts(css(".pencil text")) == ["2", "3", "4", "5", "6", "7", "8"]
+  expect tab.texts(css(".numbers text")) == ["2", "3", "4", "5", "6", "7", "8"]
 }
 
 // The log's numbers from the oldest on, with a star for each row that says it's pinned.

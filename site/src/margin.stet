@@ -26,7 +26,7 @@ pub view Margin() {
           }
         }
       </tabs.Tabs>
-      <tabs.Panel id="channels" class="plot"><Chart/></tabs.Panel>
+      <tabs.Panel id="channels" class="plot"><Chart key={player.water}/></tabs.Panel>
     </section>
     <div class="side"><TrialLog/><Key/></div>
   </div>

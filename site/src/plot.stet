@@ -39,28 +39,53 @@ pub fn ticks(rowed: [Pair], hulls: [Hull], stroke: Stroke) -> Text {
 }
 
 // The square of the world that the chart shows.
-pub data Frame { center: Point, size: Int } where size >= 0
+pub data Frame { center: Point, size: Int } where size > 0
 
 pub fn Frame.view_box(self) -> Text {
   corner = Point { x: @center.x - @size / 2, y: @center.y + @size / 2 }
   "{place(corner)} {size_of(@size)} {size_of(@size)}"
 }
 
-pub fn Frame.label_size(self) -> Int { @size / 30 }
+// Trials' numbers are placed on the chart itself, which runs from -500 to 500 whatever it shows.
+// Each has a square of this size to itself.
+pub const label_size = 60
 
-// Where a trial's number goes. They stand at three distances, since trials often end close
-// together.
-pub fn Frame.label_at(self, end: Hull, number: Int) -> Point {
-  // The whole number is on the chart.
-  claim (result.x - @center.x).abs() + @label_size() <= @size / 2
-  claim (result.y - @center.y).abs() + @label_size() <= @size / 2
+fn on_chart(label: Point) -> Point {
+  room = 490 - label_size / 2
+  Point { x: label.x.clamp(-room, room), y: label.y.clamp(-room, room) }
+}
 
-  ahead = end.at.moved(end.heading, @size * (1 + number % 3) / 36)
-  room = @size / 2 - @label_size()
-  Point {
-    x: ahead.x.clamp(@center.x - room, @center.x + room),
-    y: ahead.y.clamp(@center.y - room, @center.y + room),
+// A trial's number belongs just beyond the bow, where its line ends.
+pub fn Frame.label_at(self, end: Hull) -> Point {
+  bow = end.at.moved(end.heading, length / 2)
+  seen = Point { x: (bow.x - @center.x) * 1000 / @size, y: (bow.y - @center.y) * 1000 / @size }
+  on_chart(seen.moved(end.heading, label_size / 2))
+}
+
+// The squares round a number's own, nearest first. Even in a corner, six others can't fill them
+// all.
+const nudges = List
+  .filled_by(81, i => Point { x: (i % 9 - 4) * label_size, y: (i / 9 - 4) * label_size })
+  .sorted_by(nudge => nudge.distance_squared(Point {}))
+
+// Trials often end close together, so each number moves aside for the earlier ones.
+pub fn spread_out(labels: [Point]) -> List<Point> {
+  // Every number is wholly on the chart.
+  claim result.size == labels.size
+  claim every label in result { max(label.x.abs(), label.y.abs()) + label_size / 2 <= 500 }
+
+  var placed = List<Point>()
+  for label in labels {
+    spots = nudges.map(nudge => on_chart(Point { x: label.x + nudge.x, y: label.y + nudge.y }))
+    free = spots.first_where(spot => placed.all(other => are_apart(spot, other)))
+    placed.push(free else on_chart(label))
   }
+
+  placed
+}
+
+fn are_apart(label: Point, other: Point) -> Bool {
+  max((label.x - other.x).abs(), (label.y - other.y).abs()) >= label_size
 }
 
 const margin = length * 12 / 10

@@ -1,3 +1,5 @@
+import random
+
 test "a course goes up the chart, and each tick is on its rower's side" {
   rowed = [Pair { left: :pull, right: :pull }, Pair { left: :dip, right: :shout }]
   hulls = hull.course(rowed)
@@ -12,4 +14,18 @@ test "a course goes up the chart, and each tick is on its rower's side" {
 test "a frame fits the longer way, and takes in the start" {
   frame = frame_around([Point { x: -2 * length, y: 10 * length }])
   expect frame == Frame { center: Point { x: -length, y: 5 * length }, size: 1_240_000 }
+}
+
+test "seven numbers never overlap, even crowded at an edge or in a corner" (seed: u64) {
+  var dice = random.new(seed)
+  (x, y, reach) = (dice.below(3) * 460 - 460, dice.below(3) * 460 - 460, 1 + dice.below(200))
+  labels = spread_out(List.filled_by(7, _ => {
+    on_chart(Point { x: x + dice.below(2 * reach) - reach, y: y + dice.below(2 * reach) - reach })
+  }))
+
+  for i, label in labels {
+    expect labels[..i].all(
+      other => (other.x - label.x).abs() >= 60 or (other.y - label.y).abs() >= 60
+    )
+  }
 }
