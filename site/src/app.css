@@ -26,7 +26,7 @@ h1 {
 header p { margin: 0; color: var(--pencil) }
 
 /* In their usual corner, a toast that asks for an unpinning would cover the pins. */
-main { --toasts-inset: auto auto 1rem 1rem }
+main :global(.toasts) { --toasts-inset: auto auto 1rem 1rem }
 
 /* In a wide window, the margin gets whatever height is left. */
 @media (width > 1180px) {

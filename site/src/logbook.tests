@@ -179,3 +179,11 @@ test "trials that were saved before there were pins are all kept, unpinned" {
   tab.reload()
   expect numbers(tab) == "1 2 3 4 5 6 7"
 }
+
+test "the refusal of a fourth pin doesn't cover the other three" {
+  set_time_limit(120s)
+  tab = open_full_bend()
+  tab.resize(1366, 650)
+  for number in 1..=4 { tab.click("Pin trial {number}") }
+  expect not tab.bounding_box(css(".toast")).overlaps(tab.bounding_box(css(".log")))
+}
