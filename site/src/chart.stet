@@ -15,7 +15,10 @@ import ./trial { Trial }
 live bends = player.water.legs().map(leg => leg.from).filter(point => point.y >= -length)
 live earlier = logbook.entries(player.water)
 live courses = @earlier.map(entry => hull.course(entry.rowed))
-live pencilled = @courses.flat_map(course => places(course))
+
+// A line on the lake can be ten times as long as a drawing, so it's only framed while picked out.
+live framed = @earlier.filter(entry => player.water != :lake or logbook.pointed == entry.number)
+live pencilled = @framed.flat_map(entry => places(hull.course(entry.rowed)))
 
 // The steps after a forecast's verdict are left out, so that the chart holds still during edits.
 live dotted = places(player.forecast.hulls[..=player.forecast.judged_steps()])
@@ -27,6 +30,18 @@ pub view Chart() {
   var zoom = Zoom.new()
   live scale = 1000.0 / plot.size_of(@frame.size)
   live center = (plot.size_of(-@frame.center.x), plot.size_of(@frame.center.y))
+
+  // A line that's picked out on the lake is shown whole, even if the chart was zoomed in.
+  task step_back {
+    run while player.water == :lake
+
+    loop {
+      await until not @framed.is_empty()
+      chosen = replace(edit @zoom, Zoom.new())
+      await until @framed.is_empty()
+      if @zoom.scale == 1.0 { @zoom = chosen }
+    }
+  }
 
   <div class="chart">
     <Zoomable label="The chart" fills={true} most={4.0} zoom={edit @zoom}>
@@ -80,7 +95,7 @@ view Pencil(trial: Entry) {
 
 // The numbers lie over everything, even the stamp, so they have to follow the zoom by themselves.
 view Numbers(zoom: Zoom) {
-  live labels = plot.spread_out(@courses.map(course => @frame.label_at(course[course.size - 1])))
+  live labels = plot.spread_out(@courses.map(course => @frame.label_at(course)))
 
   <svg
     class="numbers"

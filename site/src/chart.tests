@@ -1,4 +1,4 @@
-import test_tabs { css, wait }
+import test_tabs { BrowserTab, css, wait }
 import ./helpers { NoSpeakers, call_off, open_page, points_of, pulse_of, row_for, rower_at, step }
 import ./speakers { Speakers }
 
@@ -91,4 +91,70 @@ test "a number stays just beyond its line's end as the chart is zoomed and moved
     expect (line.x + line.width / 2.0 - number.x - number.width / 2.0).abs() < 1.0
     expect number.height < line.y - number.y < 2.2 * number.height
   }
+}
+
+fn framing(tab: BrowserTab) -> Text? { tab.attribute(css(".world"), "style") }
+
+fn is_on_the_chart(tab: BrowserTab, selector: Str) -> Bool {
+  wait(1s)
+  (chart, box) = (tab.bounding_box(css(".chart")), tab.bounding_box(css(selector)))
+  chart.x <= box.x <= chart.x + chart.width - box.width
+    and chart.y <= box.y <= chart.y + chart.height - box.height
+}
+
+test "a long pencil line only shrinks the lake while it's picked out" {
+  set_time_limit(240s)
+  tab = open_page(address: "/#lake/fours/PS/SP/480")
+  tab.click("Star Anise")
+  alone = framing(tab)
+  tab.click("Undo")
+  row_for(tab, 288)
+  call_off(tab)
+  tab.click("Star Anise")
+  expect framing(tab) == alone
+  expect is_on_the_chart(tab, ".numbers text") and not is_on_the_chart(tab, ".pencil .line")
+
+  tab.focus("Load trial 1")
+  expect is_on_the_chart(tab, ".numbers text") and is_on_the_chart(tab, ".pencil .line")
+  tab.focus("Row")
+  expect framing(tab) == alone
+}
+
+test "a picked line on the lake is seen whole through any zoom, which then comes back" {
+  set_time_limit(120s)
+  tab = open_page(address: "/#lake/fours/P/P/480")
+  row_for(tab, 24)
+  call_off(tab)
+  for control in ["Clear the boat", "Zoom in"] { tab.click(control) }
+  for (control, is_whole) in [("Row", false), ("Pin trial 1", true), ("Row", false)] {
+    tab.hover(control)
+    expect is_on_the_chart(tab, ".pencil .line") == is_whole
+  }
+
+  tab.click("Long Reach")
+  expect is_on_the_chart(tab, ".finish") and is_on_the_chart(tab, ".start")
+}
+
+test "a trial that goes while it's picked out doesn't hand that on to the next with its number" {
+  (first, second) = (open_page(address: "/#lake/fours/P/P/480"), open_page())
+  row_for(second, 8)
+  call_off(second)
+  first.focus("Load trial 1")
+  expect first.count(css(".pencil.pointed")) == 1
+  for control in ["Rub out", "Rub them out"] { second.click(control) }
+  row_for(second, 8)
+  call_off(second)
+  expect first.count(css(".pencil")) == 1 and first.count(css(".pencil.pointed")) == 0
+}
+
+test "a channel's frame still takes in its pencil lines" {
+  set_time_limit(120s)
+  tab = open_page(address: "/#bend/fours/P/d/480")
+  row_for(tab, 16)
+  call_off(tab)
+  with_line = framing(tab)
+  tab.click("Clear the boat")
+  expect framing(tab) == with_line
+  for control in ["Rub out", "Rub them out"] { tab.click(control) }
+  expect framing(tab) != with_line
 }

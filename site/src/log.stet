@@ -16,6 +16,13 @@ live entries = logbook.entries(player.water)
 live best = entry.best_of(@entries).map(at => @entries[at].number)
 live pins = entry.pins_in(@entries)
 
+// A row that's removed never hears the pointer or the focus leave it.
+task let_go_of_lost_row {
+  run while logbook.pointed is some(number) and not @entries.any(trial => trial.number == number)
+
+  logbook.point_at(none)
+}
+
 fn line_of(trial: Entry) -> Line {
   Line { number: trial.number, outcome: trial.outcome(), steps: trial.rowed.size }
 }

@@ -55,8 +55,13 @@ fn on_chart(label: Point) -> Point {
   Point { x: label.x.clamp(-room, room), y: label.y.clamp(-room, room) }
 }
 
-// A trial's number belongs just beyond the bow, where its line ends.
-pub fn Frame.label_at(self, end: Hull) -> Point {
+fn Frame.has(self, point: Point) -> Bool {
+  max((point.x - @center.x).abs(), (point.y - @center.y).abs()) <= @size / 2
+}
+
+// A trial's number belongs just beyond the bow, where its line ends or last leaves the frame.
+pub fn Frame.label_at(self, course: [Hull]) -> Point {
+  end = course.last_where(hull => @has(hull.at)) else panic("every frame takes in the start")
   bow = end.at.moved(end.heading, length / 2)
   seen = Point { x: (bow.x - @center.x) * 1000 / @size, y: (bow.y - @center.y) * 1000 / @size }
   on_chart(seen.moved(end.heading, label_size / 2))
@@ -91,6 +96,8 @@ fn are_apart(label: Point, other: Point) -> Bool {
 const margin = length * 12 / 10
 
 pub fn frame_around(points: [Point]) -> Frame {
+  claim result.has(Point {})
+
   // Nothing that it's given falls off the chart, or even comes within a boat of its edge.
   claim every point in points {
     (point.x - result.center.x).abs() + length <= result.size / 2

@@ -29,3 +29,11 @@ test "seven numbers never overlap, even crowded at an edge or in a corner" (seed
     )
   }
 }
+
+test "a number stands where its line leaves the frame, and not in the corner nearest its end" {
+  course = [(0, 0), (1, 4), (1, 9), (-30, 30)].map(((x, y)) => Hull {
+    at: Point { x: x * length, y: y * length },
+  })
+
+  expect Frame { center: Point {}, size: 10 * length }.label_at(course) == Point { x: 100, y: 460 }
+}
