@@ -153,7 +153,7 @@ fn play_silently() {
 fn follow(events: [Event]) {
   for event in events {
     match event {
-      :beat(beat, plan) => row(beat, plan)
+      :beat(beat, plan, _) => row(beat, plan)
       :restarted => {
         @restarts_heard += 1
         @ringing.clear()

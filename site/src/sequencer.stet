@@ -1,10 +1,17 @@
 // Turns the pulse into beats. Each beat is made once: the synth sounds it, and the page is told of
 // that same beat, to show it and to move the hull.
+import ./breath { Mode }
 import ./pulse { Pace, Pulse, Rate }
 import ./rhythm { Pair, Rhythm, Seat }
 
 // All that the page can ask for. To go back to the start line, it adds one to `restarts`.
-pub data Orders { rhythm: Rhythm, pace: Pace, is_playing: Bool, restarts: Int = 0 }
+pub data Orders {
+  rhythm: Rhythm,
+  mode: Mode = :practice,
+  pace: Pace,
+  is_playing: Bool,
+  restarts: Int = 0,
+}
 
 pub type Thump = silent | light | heavy
 
@@ -16,15 +23,17 @@ pub fn thump_at(meter: rhythm.Meter, seat: Seat) -> Thump {
   if seat % (4 * meter.steps) == 0 { :heavy } else { :light }
 }
 
-pub fn beat_at(plan: Rhythm, seat: Seat) -> Beat {
-  claim result.seat == seat and result.pair == plan.pair(seat)
+// A winded stroke is already a dip here, so it's one to the ear, the eye and the hull alike.
+pub fn beat_at(plan: Rhythm, mode: Mode, seat: Seat) -> Beat {
+  claim result.seat == seat and result.pair == breath.pair_due(plan, mode, seat)
+  claim mode == :race or result.pair == plan.pair(seat)
 
-  Beat { seat, pair: plan.pair(seat), thump: thump_at(plan.meter, seat) }
+  Beat { seat, pair: breath.rowed_at(plan, mode, seat), thump: thump_at(plan.meter, seat) }
 }
 
-// A beat comes with the rhythm that it's from, since the boat may have another by the time it's
-// heard.
-pub type Event = beat(Beat, Rhythm) | restarted
+// A beat comes with the rhythm and the mode that it's from, since the page may have others by the
+// time it's heard.
+pub type Event = beat(Beat, Rhythm, Mode) | restarted
 
 data Report { event: Event, frame: Int }
 
@@ -77,13 +86,19 @@ pub fn Sequencer.obey(edit self, take orders: Orders) {
 pub fn Sequencer.tick(edit self) -> Beat? {
   spec is_due = old @orders.is_playing and old @pulse.is_due()
   claim @orders == old @orders and @frame == old @frame + 1
-  claim if is_due { result == beat_at(@orders.rhythm, old @pulse.seat) } else { result is none }
+  claim if is_due {
+    result == beat_at(@orders.rhythm, @orders.mode, old @pulse.seat)
+  } else {
+    result is none
+  }
+
   claim @pulse == if @orders.is_playing { (old @pulse).ticked(@orders.pace) } else { old @pulse }
 
   // Whatever is sounded will be reported, and nothing else will.
   claim match result {
     some(beat) => @unreported
-      == old @unreported + [Report { event: :beat(beat, @orders.rhythm), frame: @frame }]
+      == old @unreported
+        + [Report { event: :beat(beat, @orders.rhythm, @orders.mode), frame: @frame }]
     none => @unreported == old @unreported
   }
 
@@ -94,8 +109,8 @@ pub fn Sequencer.tick(edit self) -> Beat? {
   @pulse = before.ticked(@orders.pace)
   if not before.is_due() { return none }
 
-  beat = beat_at(@orders.rhythm, before.seat)
-  @unreported.push(Report { event: :beat(beat, @orders.rhythm), frame: @frame })
+  beat = beat_at(@orders.rhythm, @orders.mode, before.seat)
+  @unreported.push(Report { event: :beat(beat, @orders.rhythm, @orders.mode), frame: @frame })
   beat
 }
 

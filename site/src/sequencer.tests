@@ -33,9 +33,13 @@ test "a beat is reported as it sounded, even if its rower has been edited since"
   sequencer.obey(Orders { ..sequencer.orders, rhythm: Rhythm(".", "S"), restarts: 1 })
   _ = beats_in(edit sequencer, 10)
   expect sequencer.report(0) == [
-    :beat(Beat { seat: 0, pair: Pair { left: :pull }, thump: :heavy }, Rhythm("P", ".")),
+    :beat(Beat { seat: 0, pair: Pair { left: :pull }, thump: :heavy }, Rhythm("P", "."), :practice),
     :restarted,
-    :beat(Beat { seat: 0, pair: Pair { right: :shout }, thump: :heavy }, Rhythm(".", "S")),
+    :beat(
+      Beat { seat: 0, pair: Pair { right: :shout }, thump: :heavy },
+      Rhythm(".", "S"),
+      :practice,
+    ),
   ]
 }
 
@@ -51,8 +55,16 @@ test "the beats that are waiting outlast any orders that aren't a restart" {
     )
   )
   expect sequencer.report(0) == [
-    :beat(Beat { seat: 0, pair: Pair { left: :pull }, thump: :heavy }, Rhythm("Pd", ".")),
-    :beat(Beat { seat: 1, pair: Pair { left: :dip }, thump: :silent }, Rhythm("Pd", ".")),
+    :beat(
+      Beat { seat: 0, pair: Pair { left: :pull }, thump: :heavy },
+      Rhythm("Pd", "."),
+      :practice,
+    ),
+    :beat(
+      Beat { seat: 1, pair: Pair { left: :dip }, thump: :silent },
+      Rhythm("Pd", "."),
+      :practice,
+    ),
   ]
 }
 
@@ -63,6 +75,19 @@ test "a beat isn't reported until it reaches the ear, even across a pause" {
   expect sequencer.report(100) == [] and not sequencer.is_idle()
   _ = sequencer.tick()
   expect sequencer.report(100).size == 1 and sequencer.is_idle()
+}
+
+test "breath is counted along the rhythm as it now stands, and not along what was rowed" {
+  var sequencer = playing(Rhythm("P", "P"))
+  sequencer.obey(Orders { ..sequencer.orders, mode: :race })
+  _ = beats_in(edit sequencer, 1500)
+  _ = sequencer.report(0)
+  edited = Rhythm("P.PP", "P")
+  sequencer.obey(Orders { ..sequencer.orders, rhythm: edited })
+  expect beats_in(edit sequencer, 500) == [(0, 3)]
+  expect sequencer.report(0) == [
+    :beat(Beat { seat: 3, pair: Pair { left: :pull, right: :dip }, thump: :silent }, edited, :race),
+  ]
 }
 
 test "the thump marks the meter" {

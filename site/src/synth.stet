@@ -47,12 +47,13 @@ pub fn Synth.fill(edit self, edit block: [F32]) {
 fn Synth.advance(edit self) {
   // A beat begins to ring just when it's queued for the page, and it's the same beat.
   spec waiting = (old @sequencer).events()
+  spec orders = old @sequencer.orders
   claim if @sequencer.events() == waiting {
     @ringing == old @ringing
   } else {
     @ringing.last() is some(struck)
       and struck.frame == @now
-      and @sequencer.events() == waiting + [Event.beat(struck.beat, @sequencer.orders.rhythm)]
+      and @sequencer.events() == waiting + [Event.beat(struck.beat, orders.rhythm, orders.mode)]
   }
 
   @now += 1

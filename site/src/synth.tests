@@ -21,6 +21,11 @@ fn record(plan: Rhythm, frames: Size) -> Recording {
   listen(edit synth, frames)
 }
 
+fn record_race(plan: Rhythm, frames: Size) -> Recording {
+  var synth = Synth(Orders { ..playing(plan), mode: :race }, rate)
+  listen(edit synth, frames)
+}
+
 fn energy(samples: [F32]) -> F64 { samples.sum(sample => F64(sample * sample)) }
 
 // What's left when the thump is taken away.
@@ -53,6 +58,18 @@ test "swapping the sides swaps the ears, sample for sample" {
   plan = Rhythm("P.dS..dP.SSd", ".SPd.P..dd.S", meter: each(:fours, :threes))
   (plain, swapped) = (record(plan, 50_000), record(plan.swapped(), 50_000))
   expect plain.left != plain.right
+  expect swapped == Recording { left: plain.right, right: plain.left }
+}
+
+test "in a race, a crew that never rests sounds like three pulls and 45 dips in every loop" {
+  winded = "PPP" + "d".repeat(45)
+  expect record_race(Rhythm("P", "P"), 54_000) == record(Rhythm(winded, winded), 54_000)
+}
+
+test "in a race too, swapping the sides swaps the ears" {
+  plan = Rhythm("PPPS.PSP", "PPP.SP.P", meter: each(:fours, :threes))
+  (plain, swapped) = (record_race(plan, 20_000), record_race(plan.swapped(), 20_000))
+  expect plain.left != plain.right and plain != record(plan, 20_000)
   expect swapped == Recording { left: plain.right, right: plain.left }
 }
 
@@ -97,7 +114,7 @@ test "what's heard is just the beats that are reported, however the blocks and t
 
   var levels = List.filled(heard.size, 0.0)
   for step, event in events {
-    :beat(beat, _) = event else panic("nobody asked for a restart")
+    :beat(beat, _, _) = event else panic("nobody asked for a restart")
     for now in 0..heard.size {
       levels[now] += F64(synth.kit.level([Struck { beat, frame: step * 1000 }], :right, now))
         / full_scale
