@@ -1,59 +1,81 @@
 // What the logbook keeps of a trial, and which trials it keeps.
 import json { Json }
+import ./breath { Mode }
 import ./channel { Channel }
 import ./compass { length }
 import ./hull
 import ./rhythm { Pair, Rhythm, seat_count }
+import ./rival { Standing }
 import ./trial { Trial, Verdict, max_loops }
 
 // More pencil lines than this would hide each other.
 pub const most_entries = 7
 pub const most_pins = 3
 
-// `rowed` has the steps that were heard, up to the verdict. `rhythm` is the last loop of them.
+// `rowed` has the steps that were heard, up to the verdict. In practice, `rhythm` is the last loop
+// of them. In a race it's what was written at the end, winded strokes and all.
 pub data Entry {
   key number: Int,
   rhythm: Rhythm,
   rowed: List<Pair>,
   verdict: Verdict,
   is_pinned: Bool = false,
+  mode: Mode = :practice,
 }
 
 pub Entry is Json
 
 // The seats that a short trial never reached are filled in from `plan`.
-pub fn Entry.new(run: Trial, take plan: Rhythm) -> Entry {
+pub fn Entry.new(run: Trial, take plan: Rhythm, mode: Mode = :practice) -> Entry {
   // The log ranks a trial by the size of `rowed`, so that has to be the step of its verdict.
-  claim result.verdict == run.verdict
+  claim result.verdict == run.verdict and result.mode == mode
   claim match run.verdict {
     :open => result.rowed == run.rowed
     :home(step) | :aground(step, _) => result.rowed == run.rowed[..step]
   }
 
   // Load brings back just the rhythm that was rowed, unless it was edited on the way.
-  claim if run.keeps_to(old plan) { result.rhythm == old plan }
+  claim if mode == :race or run.keeps_to(old plan) { result.rhythm == old plan }
 
   rowed = run.rowed[..run.judged_steps()]
-  for step, pair in rowed {
-    plan.left[step % seat_count] = pair.left
-    plan.right[step % seat_count] = pair.right
+  if mode == :practice {
+    for step, pair in rowed {
+      plan.left[step % seat_count] = pair.left
+      plan.right[step % seat_count] = pair.right
+    }
   }
 
-  Entry { number: 0, rhythm: plan, rowed, verdict: run.verdict }
+  Entry { number: 0, rhythm: plan, rowed, verdict: run.verdict, mode }
 }
 
 // The entry as it would be logged if its strokes were rowed today.
 pub fn Entry.judged_again(self, water: Channel) -> Entry {
-  claim result.number == @number and result.is_pinned == @is_pinned
+  claim result.number == @number and result.is_pinned == @is_pinned and result.mode == @mode
 
   var run = Trial(water)
   for pair in @rowed { run.row(pair) }
-  Entry { ..Entry(run, @rhythm), number: @number, is_pinned: @is_pinned }
+  Entry { ..Entry(run, @rhythm, mode: @mode), number: @number, is_pinned: @is_pinned }
 }
 
 pub fn Entry.is_home(self) -> Bool { @verdict is :home(_) }
 
-pub fn Entry.was_edited(self) -> Bool { @rowed != @rhythm.repeated(@rowed.size) }
+// Being winded isn't an edit.
+pub fn Entry.was_edited(self) -> Bool {
+  @rowed != breath.as_rowed(@rhythm, @mode).repeated(@rowed.size)
+}
+
+// Whether its time counts. An edited race's doesn't, since its rhythm wouldn't row it again.
+pub fn Entry.is_ranked(self) -> Bool { @is_home() and (@mode == :practice or not @was_edited()) }
+
+pub fn Entry.standing(self, water: Channel) -> Standing? {
+  claim if @mode == :practice or @was_edited() {
+    result is none
+  } else {
+    result == rival.standing_of(water, @verdict)
+  }
+
+  if @mode == :race and @is_ranked() { rival.standing_of(water, @verdict) } else { none }
+}
 
 pub fn Entry.outcome(self) -> Str {
   match @verdict {
@@ -67,12 +89,13 @@ pub fn Entry.outcome(self) -> Str {
 // A false start isn't worth a line, and nor is a loop that's only going over an earlier one.
 pub fn is_news(entries: [Entry], entry: Entry) -> Bool {
   // Apart from a false start, a trial is only left out if the log has all its strokes and its
-  // result.
+  // result. So an edited race never keeps out the win that rows the same strokes.
   claim result
     or (entry.verdict == :open and entry.rowed.sum(hull.push_of) < 100_000)
     or any earlier in entries {
       (entry.verdict == :open or earlier.verdict == entry.verdict)
         and every step, pair in entry.rowed { earlier.rowed.get(step) == pair }
+        and (entry.mode == :practice or earlier.was_edited() == entry.was_edited())
     }
 
   is_false_start = entry.verdict == :open and entry.rowed.sum(hull.push_of) < length
@@ -80,26 +103,33 @@ pub fn is_news(entries: [Entry], entry: Entry) -> Bool {
     (entry.verdict == :open or entry.verdict == earlier.verdict)
       and earlier.rowed.size >= entry.rowed.size
       and earlier.rowed[..entry.rowed.size] == entry.rowed
+      and (entry.mode == :practice or entry.was_written_like(earlier))
   })
 }
 
-// The position of the trial that got home in the fewest steps. A tie goes to the earlier one.
+// Two races can row the same strokes, and yet have different winded ones for Load to bring back.
+fn Entry.was_written_like(self, other: Entry) -> Bool {
+  @was_edited() == other.was_edited()
+    and @rhythm.repeated(@rowed.size) == other.rhythm.repeated(@rowed.size)
+}
+
+// The position of the ranked trial with the fewest steps. A tie goes to the earlier one.
 pub fn best_of(entries: [Entry]) -> Size? {
   claim match result {
-    none => every entry in entries { not entry.is_home() }
-    some(best) => best < entries.size and entries[best].is_home() and every entry in entries {
-      not entry.is_home() or entries[best].rowed.size <= entry.rowed.size
+    none => every entry in entries { not entry.is_ranked() }
+    some(best) => best < entries.size and entries[best].is_ranked() and every entry in entries {
+      not entry.is_ranked() or entries[best].rowed.size <= entry.rowed.size
     }
   }
 
   claim if result is some(best) {
     every earlier in entries[..best] {
-      not earlier.is_home() or entries[best].rowed.size < earlier.rowed.size
+      not earlier.is_ranked() or entries[best].rowed.size < earlier.rowed.size
     }
   }
 
-  fewest = try entries.filter(entry => entry.is_home()).map(entry => entry.rowed.size).min()
-  entries.find_where(entry => entry.is_home() and entry.rowed.size == fewest)
+  fewest = try entries.filter(entry => entry.is_ranked()).map(entry => entry.rowed.size).min()
+  entries.find_where(entry => entry.is_ranked() and entry.rowed.size == fewest)
 }
 
 pub fn pins_in(entries: [Entry]) -> Size { entries.count(entry => entry.is_pinned) }
@@ -127,6 +157,7 @@ pub fn file(edit entries: List<Entry>, take entry: Entry) {
   claim entries.size > 0 and entries[entries.size - 1].rowed == old entry.rowed
   claim entries[entries.size - 1].verdict == old entry.verdict
   claim entries[entries.size - 1].rhythm == old entry.rhythm
+  claim entries[entries.size - 1].mode == old entry.mode
 
   // Three pins always leave a trial that can go.
   claim if old entries.size < most_entries {
@@ -144,10 +175,8 @@ pub fn file(edit entries: List<Entry>, take entry: Entry) {
   claim every earlier in old entries { not earlier.is_pinned or entries.has(earlier) }
   claim if best_of(old entries) is some(best) { entries.has((old entries)[best]) }
   claim every earlier in old entries {
-    if earlier.verdict is :home(_) {
-      any kept in entries {
-        kept.verdict is :home(_) and kept.rowed.size <= earlier.rowed.size
-      }
+    if earlier.is_ranked() {
+      any kept in entries { kept.is_ranked() and kept.rowed.size <= earlier.rowed.size }
     }
   }
 

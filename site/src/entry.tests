@@ -41,6 +41,55 @@ test "a full book drops its oldest trials, but not the best" {
   expect entries.map(entry => entry.number) == [2, 5, 6, 7, 8, 9, 10]
 }
 
+// A race on the reach, whose rhythm changes after so many steps.
+fn race(first: Rhythm, steps: Size, last: Rhythm) -> Entry {
+  var run = Trial(:reach)
+  while not run.is_over() {
+    plan = if run.rowed.size < steps { first } else { last }
+    run.row(breath.rowed_at(plan, :race, run.rowed.size % seat_count))
+  }
+
+  Entry(run, last, mode: :race)
+}
+
+fn whole_race(plan: Rhythm) -> Entry { race(plan, 0, plan) }
+
+test "a winded race isn't edited, and keeps its rhythm as written, even when it's judged again" {
+  entry = whole_race(Rhythm("P", "P"))
+  expect entry.rhythm == Rhythm("P", "P") and entry.standing(:reach) == :lost(12)
+  expect not entry.was_edited() and entry.judged_again(:reach) == entry
+}
+
+test "a practice trial has no standing" {
+  expect whole(Rhythm("P.", "P.")).standing(:reach) is none
+}
+
+test "an edited race neither wins nor is the best, though an edited practice trial can be" {
+  dipped = "P.P.Pd" + "P.".repeat(21)
+  edited = race(Rhythm("P.", "P."), 50, Rhythm(dipped, dipped))
+  expect edited.verdict == :home(59) and edited.was_edited() and edited.standing(:reach) is none
+  expect best_of([edited]) is none and best_of([edited, whole_race(Rhythm("P", "P"))]) == 1
+  expect best_of([Entry { ..edited, mode: :practice }]) == 0
+}
+
+test "resting the bow once it has pulled gets its breath back, but that's an edit" {
+  rested = "..." + "PP" + ".P".repeat(21) + "."
+  edited = race(Rhythm("P", "P"), 3, Rhythm(rested, rested))
+  expect edited.rowed[..5] == Rhythm("P", "P").repeated(5)
+  expect edited.rowed.size < 65 and edited.was_edited() and edited.standing(:reach) is none
+}
+
+test "a race is news if the same strokes were only rowed by an edit, or were written differently" {
+  (plan, late) = (Rhythm("P.", "P."), Rhythm("d." + "P.".repeat(23), "P."))
+  (edited, win) = (race(plan, 55, late), whole_race(plan))
+  expect edited.rowed == win.rowed and is_news([edited], win) and is_news([win], edited)
+  expect not is_news([win], win) and not is_news([edited], edited)
+
+  winded = whole_race(Rhythm("P", "P"))
+  dipped = whole_race(breath.as_rowed(winded.rhythm, :race))
+  expect dipped.rowed == winded.rowed and is_news([dipped], winded)
+}
+
 type Deed = log(is_home: Bool, steps: u8) | pin(row: u8) | unpin(row: u8) | rub_out
 
 // A trial that didn't get home has no time.
