@@ -9,7 +9,7 @@ import ./margin { Margin }
 import ./player
 import ./speakers { BrowserSpeakers, Speakers }
 import ./toolbar { Toolbar }
-import ./transport { Transport }
+import ./transport { Modes, Transport }
 
 with Speakers = BrowserSpeakers {}
 
@@ -17,7 +17,7 @@ with Speakers = BrowserSpeakers {}
 claim never uses player.restart except [Transport, commands.press, log.load, player.choose]
 
 // Trials are only rubbed out once the person has agreed.
-claim before logbook.rub_out(_) { dialog.confirm returned true }
+claim before logbook.rub_out(_, _) { dialog.confirm returned true }
 
 view Page() {
   <main on.keydown={commands.press(event)}>
@@ -28,6 +28,7 @@ view Page() {
           "Click a rower to give them a stroke. What you hear is what steers. Best with headphones."
         </p>
       </hgroup>
+      <Modes/>
       <Transport/>
     </header>
     if player.has_no_sound {

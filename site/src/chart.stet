@@ -9,11 +9,10 @@ import ./player
 import ./plot
 import ./rhythm { Stroke }
 import ./scenery { Scenery }
-import ./score
 import ./trial { Trial }
 
 live bends = player.water.legs().map(leg => leg.from).filter(point => point.y >= -length)
-live earlier = logbook.entries(player.water)
+live earlier = logbook.entries(player.water, player.mode)
 live courses = @earlier.map(entry => hull.course(entry.rowed))
 
 // A line on the lake can be ten times as long as a drawing, so it's only framed while picked out.
@@ -61,8 +60,8 @@ pub view Chart() {
       :aground(_, _) => <p class="stamp">"Aground"</p>
       :open => {}
     }
-    if not player.run.keeps_to(score.plan) {
-      <p class="strayed">"Edited on the way. The next trial will follow the dots."</p>
+    if not player.run.keeps_to(player.rowing) {
+      <p class="strayed">"Edited on the way. The next {player.mode.noun} will follow the dots."</p>
     }
     <Numbers zoom={@zoom}/>
   </div>

@@ -23,6 +23,12 @@ pub fn open_page(address: Str = "/") -> BrowserTab {
   tab
 }
 
+pub fn open_race(address: Str) -> BrowserTab {
+  tab = open_page(address: address)
+  tab.click("Race")
+  tab
+}
+
 // Presses Row, and waits until halfway through the last of these steps.
 pub fn row_for(tab: BrowserTab, steps: Int) {
   tab.click("Row")
@@ -56,6 +62,9 @@ pub fn marks(tab: BrowserTab, side: Str, seats: Int) -> Text {
 
   letters
 }
+
+// The rows of the log, from the newest down.
+pub fn lines(tab: BrowserTab) -> List<Text> { tab.texts(css(".log tbody tr")) }
 
 // Copying a link is much quicker than reading every rower.
 pub fn rhythm_on(tab: BrowserTab) -> Rhythm {

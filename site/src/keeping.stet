@@ -56,7 +56,7 @@ action follow_links() {
 fn adopt(chosen: Setup) {
   score.switch_to(chosen.plan)
   player.set_pace(chosen.pace)
-  player.choose(chosen.water)
+  player.choose(chosen.water, player.mode)
 }
 
 pub action copy_link() {

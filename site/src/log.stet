@@ -1,4 +1,4 @@
-// The table of this channel's earlier trials.
+// The table of this channel's earlier trials, or of its races.
 import fields
 import icons { Icon }
 import extra/data_table
@@ -12,7 +12,8 @@ import ./score
 pub data Line { number: Int, outcome: Text, steps: Int }
 pub Line is fields.Fields
 
-live entries = logbook.entries(player.water)
+live noun = player.mode.noun
+live entries = logbook.entries(player.water, player.mode)
 live best = entry.best_of(@entries).map(at => @entries[at].number)
 live pins = entry.pins_in(@entries)
 
@@ -30,25 +31,25 @@ fn line_of(trial: Entry) -> Line {
 action ask_to_rub_out() {
   skip if running
 
-  water = player.water
+  (water, mode) = (player.water, player.mode)
   if await dialog.confirm(
-    "Rub out every {if @pins > 0 { "unpinned " } else { "" }}trial on {water.title}?",
+    "Rub out every {if @pins > 0 { "unpinned " } else { "" }}{@noun} on {water.title}?",
     detail: if @pins > 0 {
-      "{@pins.with_noun("pinned trial", "pinned trials")} will stay."
+      "{@pins.with_noun("pinned {@noun}", "pinned {@noun}s")} will stay."
     } else {
       ""
     },
     accept: "Rub them out",
     is_destructive: true,
   ) {
-    logbook.rub_out(water)
+    logbook.rub_out(water, mode)
   }
 }
 
 fn pin_or_unpin(trial: Entry) {
-  if not logbook.set_pin(player.water, trial.number, not trial.is_pinned) {
+  if not logbook.set_pin(player.water, player.mode, trial.number, not trial.is_pinned) {
     toasts.show(
-      "Only {entry.most_pins} of a channel's trials can be pinned. Unpin one first.",
+      "Only {entry.most_pins} of a channel's {@noun}s can be pinned. Unpin one first.",
       kind: :warning,
     )
   }
@@ -68,9 +69,9 @@ pub view TrialLog() {
   ]
   live table = data_table.table(@entries.reversed().map(line_of), line => "{line.number}", @columns)
 
-  <section class="log" aria-label="Earlier trials">
+  <section class="log" aria-label="Earlier {@noun}s">
     <header>
-      <h2>"Earlier trials"</h2>
+      <h2>"Earlier {@noun}s"</h2>
       if @entries.size > @pins {
         <button class="ghost small" on.click={ask_to_rub_out()}>"Rub out"</button>
       }
@@ -78,7 +79,11 @@ pub view TrialLog() {
     if @entries.is_empty() {
       <p>"None here yet. Press Row, and each new course will stay on the chart in pencil."</p>
     } else {
-      <data_table.Table table={@table} label="Trials on {player.water.title}" cards={false}>
+      <data_table.Table
+        table={@table}
+        label="{if player.mode == :race { "Races" } else { "Trials" }} on {player.water.title}"
+        cards={false}
+      >
         view row(index, row) {
           <data_table.TableRow
             table={@table}
@@ -108,7 +113,7 @@ view Cell(line: Line, field: Text) {
       if trial.was_edited() { " " <small>"edited on the way"</small> }
     }
     "steps" => "{line.steps}"
-    else => <button class="link" aria-label="Load trial {line.number}" on.click={load(trial)}>
+    else => <button class="link" aria-label="Load {@noun} {line.number}" on.click={load(trial)}>
       "Load"
     </button>
   }
@@ -117,7 +122,7 @@ view Cell(line: Line, field: Text) {
 view Pin(trial: Entry) {
   <button
     class="ghost icon small"
-    aria-label="Pin trial {trial.number}"
+    aria-label="Pin {@noun} {trial.number}"
     aria-pressed={trial.is_pinned}
     on.click={pin_or_unpin(trial)}
   >

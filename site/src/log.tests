@@ -1,14 +1,12 @@
 import random
-import test_tabs { BrowserTab, css, open_blank_tab, wait }
+import test_tabs { css, open_blank_tab, wait }
 import ./helpers {
-  NoSpeakers, any_rhythm, call_off, link_to, marks, open_page, points_of, rhythm_on, row_for,
+  NoSpeakers, any_rhythm, call_off, lines, link_to, marks, open_page, points_of, rhythm_on, row_for,
   rower_at, step,
 }
 import ./speakers { Speakers }
 
 with test_tabs, Speakers = NoSpeakers {}
-
-fn lines(tab: BrowserTab) -> List<Text> { tab.texts(css(".log tbody tr")) }
 
 test "a trial is left in pencil once, however often it's rowed, and outlasts a reload" {
   tab = open_page()

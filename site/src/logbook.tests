@@ -1,6 +1,6 @@
 import random
 import test_tabs { BrowserTab, css, open_blank_tab, wait }
-import ./helpers { NoSpeakers, any_rhythm, call_off, open_page, pulse_of, row_for }
+import ./helpers { NoSpeakers, any_rhythm, call_off, lines, open_page, pulse_of, row_for }
 import ./rhythm { Rhythm }
 import ./speakers { Speakers }
 import ./trial { Verdict, forecast }
@@ -46,8 +46,7 @@ test "whatever verdicts were saved, the log has those that the strokes earn" {
     })
   }
 
-  lines = open_with(water, saved).texts(css(".log tbody tr"))
-  expect lines.map(line => line.replace("best ", "")) == earned.reversed()
+  expect lines(open_with(water, saved)).map(line => line.replace("best ", "")) == earned.reversed()
 }
 
 fn open_full_lake() -> BrowserTab {
@@ -186,4 +185,50 @@ test "the refusal of a fourth pin doesn't cover the other three" {
   tab.resize(1366, 650)
   for number in 1..=4 { tab.click("Pin trial {number}") }
   expect not tab.bounding_box(css(".toast")).overlaps(tab.bounding_box(css(".log")))
+}
+
+test "races have their own places, numbers and pins, and leave the older trials as they were" {
+  set_time_limit(180s)
+  tab = open_full_bend()
+  for number in 2..=4 { tab.click("Pin trial {number}") }
+  old_book = (tab.stored(:local, "logbook") else "").replace(`,"mode":"practice"`, "")
+  expect not old_book.contains("mode")
+  tab.store(:local, "logbook", old_book)
+  tab.visit("/#bend/fours/P.../P..d/480")
+  tab.reload()
+  before = lines(tab)
+  expect numbers(tab) == "1 2* 3* 4* 5 6 7" and tab.count(css(".won")) == 1
+
+  tab.click("Race")
+  expect lines(tab) == [] and tab.count(css(".pencil, .won")) == 0
+  row_for(tab, 121)
+  call_off(tab)
+  expect lines(tab) == ["1 home best 121 Load"] and tab.count(css(".won")) == 1
+  tab.click("Pin race 1")
+  for seat in 1..=8 {
+    tab.click(helpers.rower_at("left", seat))
+    row_for(tab, 16)
+    call_off(tab)
+  }
+
+  expect numbers(tab) == "1* 4 5 6 7 8 9"
+  tab.click("Rub out")
+  expect tab.has_text(css("dialog"), "Rub out every unpinned race on Coconut Bend?")
+  tab.click("Rub them out")
+  expect numbers(tab) == "1*"
+
+  tab.click("Practice")
+  expect lines(tab) == before and tab.count(css(".pencil")) == 7
+  tab.reload()
+  expect lines(tab) == before and tab.stored(:local, "logbook") == old_book
+  for control in ["Rub out", "Rub them out", "Race"] { tab.click(control) }
+  expect numbers(tab) == "1*"
+}
+
+test "a tab that races and one that practises can row at the same time" {
+  first = open_page(address: "/#reach/fours/P/P/480")
+  second = helpers.open_race("/#reach/fours/P/P/480")
+  first.click("Row")
+  row_for(second, 80)
+  expect lines(first) == ["1 home best 32 Load"] and lines(second) == ["1 home best 77 Load"]
 }

@@ -17,11 +17,11 @@ pub view Margin() {
         aria-label="Channels"
         items={Channel.all}
         selected={player.water}
-        on.select={player.choose(value)}
+        on.select={player.choose(value, player.mode)}
       >
         view label(water) {
           {water.title}
-          if logbook.entries(water).any(trial => trial.is_home()) {
+          if logbook.entries(water, player.mode).any(trial => trial.is_home()) {
             <span class="won" role="img" aria-label="(rowed home)"><Icon name={icons.flag}/></span>
           }
         }
@@ -35,7 +35,7 @@ pub view Margin() {
 view Key() {
   <ul class="key" aria-label="Key to the chart">
     <li class="dots">"where this rhythm will go"</li>
-    <li class="pen">"this trial, with a tick for each stroke"</li>
-    <li class="lead">"earlier trials"</li>
+    <li class="pen">"this {player.mode.noun}, with a tick for each stroke"</li>
+    <li class="lead">"earlier {player.mode.noun}s"</li>
   </ul>
 }

@@ -1,4 +1,5 @@
 // The notes beside the chart, and the rhythms to start from.
+import ./breath
 import ./inventions { Invention }
 import ./player
 import ./plot
@@ -17,7 +18,7 @@ pub view Notes() {
       class.aground={player.forecast.verdict is :aground(_, _)}
     >
       <p><strong>{remarks.outlook(player.forecast)}</strong></p>
-      <p>{remarks.each_loop(score.plan)}</p>
+      <p>{remarks.each_loop(player.rowing)}</p>
     </div>
     <p class="aside">
       "A stroke swings the bow away from its own side: a dip by 3°, a pull by 6° and a shout by 9°. A pull pushes hardest."
@@ -37,7 +38,7 @@ pub view Inventions() {
 
 // Each one shows the course that it draws on open water.
 view Sketch(invention: Invention) {
-  live hulls = trial.forecast(:lake, invention.rhythm).hulls
+  live hulls = trial.forecast(:lake, breath.as_rowed(invention.rhythm, player.mode)).hulls
   live frame = plot.frame_around(@hulls.map(hull => hull.at))
 
   <button

@@ -2,6 +2,7 @@
 // everything that moves here follows the beats that the sequencer says it has sounded.
 import browser
 import sound
+import ./breath { Mode }
 import ./channel { Channel }
 import ./entry { Entry }
 import ./logbook
@@ -19,10 +20,14 @@ const splash_steps = 6
 pub var is_playing = false
 pub var pace: Pace = 408
 pub var water = Channel.bend
+pub var mode = Mode.practice
+
+// The rhythm as it would really be rowed.
+pub live rowing = breath.as_rowed(score.plan, @mode)
 
 // The trial that's being rowed, and the one that the rhythm as it now stands would make.
 pub var run = Trial(:bend)
-pub live forecast = trial.forecast(@water, score.plan)
+pub live forecast = trial.forecast(@water, @rowing)
 
 // The last few beats that were heard, oldest first.
 pub var ringing: List<Beat> = []
@@ -36,8 +41,9 @@ pub live glide_ms = if @run.rowed.size > 1 { 60_000 / @pace } else { 0 }
 
 pub var has_no_sound = false
 
-// The rhythm that the latest beat came from, which the trial is logged with.
+// The rhythm and the mode that the latest beat came from, which the trial is logged with.
 var last_rowed = Rhythm(".", ".")
+var last_mode = Mode.practice
 
 var restarts = 0
 var audio: AudioContext? = none
@@ -45,6 +51,7 @@ var has_begun = false
 
 live orders = Orders {
   rhythm: score.plan,
+  mode: @mode,
   pace: @pace,
   is_playing: @is_playing,
   restarts: @restarts,
@@ -82,9 +89,11 @@ pub fn set_pace(chosen: Pace) { @pace = chosen }
 
 pub fn restart() { @restarts += 1 }
 
-pub fn choose(chosen: Channel) {
-  if chosen == @water { return }
-  @water = chosen
+// Another channel or another mode ends the trial.
+pub fn choose(water: Channel, mode: Mode) {
+  if water == @water and mode == @mode { return }
+  @water = water
+  @mode = mode
   restart()
 
   // Until the first beat, there may be no sequencer to report the restart.
@@ -153,7 +162,7 @@ fn play_silently() {
 fn follow(events: [Event]) {
   for event in events {
     match event {
-      :beat(beat, plan, _) => row(beat, plan)
+      :beat(beat, plan, mode) => row(beat, plan, mode)
       :restarted => {
         @restarts_heard += 1
         @ringing.clear()
@@ -164,9 +173,10 @@ fn follow(events: [Event]) {
 }
 
 // This is the one place where a stroke is shown and the hull is moved.
-fn row(beat: Beat, plan: Rhythm) {
+fn row(beat: Beat, plan: Rhythm, mode: Mode) {
   if @run.is_over() { begin_trial() }
   @last_rowed = plan
+  @last_mode = mode
   was_open = @run.verdict == :open
   @run.row(beat.pair)
   if was_open and @run.verdict != :open { log_trial() }
@@ -188,7 +198,9 @@ task log_on_leaving {
   }
 }
 
-fn log_trial() { logbook.note(@run.channel, Entry(@run, @last_rowed)) }
+fn log_trial() {
+  logbook.note(@run.channel, Entry(@run, @last_rowed, mode: @last_mode))
+}
 
 // The pen and the pulse are always on the same step.
 tested claim if @ringing.last() is some(beat) {

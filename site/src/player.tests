@@ -1,5 +1,7 @@
 import test_tabs { BrowserTab, css, wait }
-import ./helpers { NoSpeakers, open_page, points_of, pulse_of, row_for, rower_at, step }
+import ./helpers {
+  NoSpeakers, lines, open_page, open_race, points_of, pulse_of, row_for, rower_at, step,
+}
 
 with test_tabs, Speakers = NoSpeakers {}
 
@@ -136,4 +138,48 @@ test "the water slides past as the boat is pushed, and the bow swings away from 
   // A quarter of one pull is 3.7 on the chart, and the water here moves three times as far.
   expect (tab.attribute(css(".wash"), "style") else "").contains(" -11.1")
   expect (tab.attribute(css(".boat"), "style") else "").contains("rotate: 0.09deg")
+}
+
+test "in a race, a winded stroke is a dip in the splash, the tick and the hull" {
+  tab = open_race("/#reach/fours/P/P/480")
+  row_for(tab, 6)
+  expect tab.count(css(".splash.is-pull")) == 6 and tab.count(css(".splash.is-dip")) == 6
+  expect tab.count(css("#rower-left-4 .splash.is-dip")) == 1 and not tab.is_visible(css(".strayed"))
+
+  dipped = "PPP" + "d".repeat(45)
+  practice = open_page(address: "/#reach/fours/{dipped}/{dipped}/480")
+  tab.click("Pause")
+  row_for(practice, 6)
+  for path in [".ink .line", ".ticks.is-pull", ".ticks.is-dip", ".forecast .judged"] {
+    expect tab.attribute(css(path), "d") == practice.attribute(css(path), "d")
+  }
+}
+
+test "the beat stays steady through edits that change who is winded" {
+  tab = open_race("/#lake/fours/P/P/480")
+  row_for(tab, 2)
+  for seat in 1..=8 {
+    keeps_the_beat(tab, () => tab.right_click(rower_at("left", seat)))
+  }
+
+  for tool in ["Swap sides", "Race", "Undo"] { keeps_the_beat(tab, () => tab.click(tool)) }
+  keeps_the_beat(tab, () => tab.type("Thump", "Thump in threes"))
+}
+
+test "switching ends the trial, which is logged as the kind that it was rowed as" {
+  is_paused = each(false, true)
+  tab = open_page(address: "/#reach/fours/P/P/480")
+  row_for(tab, 12)
+  if is_paused { tab.click("Pause") }
+  tab.click("Race")
+  if is_paused { tab.click("Row") }
+  wait(step / 2)
+  expect pulse_of(tab) == "rower-left-1" and lines(tab) == []
+
+  wait(step * 9)
+  for control in ["Pause", "Practice"] { tab.click(control) }
+  wait(step)
+  expect lines(tab) == ["1 called off 12 Load"] and tab.count(css(".pulse")) == 0
+  tab.click("Race")
+  expect lines(tab) == ["1 called off 10 Load"]
 }

@@ -1,3 +1,7 @@
+.modes { display: flex; border: 1px solid rgb(29 42 82 / 0.5); border-radius: var(--radius) }
+.modes button { flex: 1; border-radius: 0 }
+.modes [aria-pressed="true"] { text-decoration: underline; text-underline-offset: 0.25em }
+
 .transport { display: flex; align-items: center; gap: 0.6rem }
 .pace {
   width: 10.5rem;
@@ -8,6 +12,12 @@
   white-space: nowrap;
 }
 .go { width: 7.5rem; height: 2.8rem; font-size: 1.2rem }
+
+/* The header has to keep to one row, or it would push the chart below the fold. */
+@media (860px < width <= 1000px) {
+  .modes { flex-direction: column; margin-inline: -1.6rem }
+  .modes button { height: auto; min-height: 1.9rem; padding-inline: 0.5rem }
+}
 
 @media (max-width: 860px) {
   .transport {

@@ -1,7 +1,22 @@
-// The controls that start, stop and pace the crew.
+// The choice of Practice or Race, and the controls that start, stop and pace the crew.
 import icons { Icon }
+import ./breath { Mode }
 import ./player
 import ./score
+
+pub view Modes() {
+  <div class="modes" role="group" aria-label="Practice or race">
+    for mode in Mode.all {
+      <button
+        class="ghost"
+        aria-pressed={player.mode == mode}
+        on.click={player.choose(player.water, mode)}
+      >
+        {mode.title}
+      </button>
+    }
+  </div>
+}
 
 pub view Transport() {
   live thumps = player.pace / score.plan.meter.steps
