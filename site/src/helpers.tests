@@ -23,12 +23,6 @@ pub fn open_page(address: Str = "/") -> BrowserTab {
   tab
 }
 
-pub fn open_race(address: Str) -> BrowserTab {
-  tab = open_page(address: address)
-  tab.click("Race")
-  tab
-}
-
 // Presses Row, and waits until halfway through the last of these steps.
 pub fn row_for(tab: BrowserTab, steps: Int) {
   tab.click("Row")

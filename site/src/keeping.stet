@@ -8,7 +8,7 @@ import ./score
 import ./setup { Setup }
 import ./spares
 
-live current = Setup { water: player.water, plan: score.plan, pace: player.pace }
+live current = Setup { water: player.water, plan: score.plan, pace: player.pace, mode: player.mode }
 live saved = storage.slot<Setup?>("setup", none)
 
 // A tab reads this only as it opens, so that another tab's edits never change what it's playing.
@@ -56,7 +56,7 @@ action follow_links() {
 fn adopt(chosen: Setup) {
   score.switch_to(chosen.plan)
   player.set_pace(chosen.pace)
-  player.choose(chosen.water, player.mode)
+  player.choose(chosen.water, chosen.mode)
 }
 
 pub action copy_link() {

@@ -1,5 +1,6 @@
+import json
 import random
-import test_tabs { BrowserTab, css, open_tab }
+import test_tabs { BrowserTab, css, open_blank_tab, open_tab }
 import ./helpers { any_rhythm, link_to, marks, open_page, points_of, rhythm_on, rower_at }
 import ./rhythm { Rhythm }
 
@@ -23,6 +24,39 @@ test "a link gives a friend the same course" {
   friend = open_tab("/#{code else ""}", browser: "friend")
   expect points_of(friend, ".forecast .judged") == points_of(tab, ".forecast .judged")
   expect friend.is_visible("160 thumps a minute")
+}
+
+fn mode_on(tab: BrowserTab) -> List<Text> { tab.texts(css(".modes [aria-pressed=true]")) }
+
+test "a first visit is in Practice, and a switch keeps the rhythm and outlasts a reload" {
+  tab = open_page(address: "/#reach/fours/P/S/480")
+  expect mode_on(tab) == ["Practice"] and mode_on(open_tab("/", browser: "new")) == ["Practice"]
+  for title in ["Race", "Practice"] {
+    tab.click(title)
+    tab.reload()
+    expect mode_on(tab) == [title] and rhythm_on(tab) == Rhythm("P", "S")
+  }
+}
+
+test "what was saved before there were races opens in Practice" {
+  tab = open_blank_tab()
+  plan = Rhythm("P", "S")
+  tab.store(:local, "setup", `{"water":"eel","pace":300,"plan":` + json.encode(plan) + "}")
+  tab.visit("/")
+  expect mode_on(tab) == ["Practice"] and rhythm_on(tab) == plan and tab.value("Pace") == "300"
+}
+
+test "a race travels in a link, and an old link opens in Practice" {
+  tab = open_page(address: "/#reach/threes/P.S/PS./480")
+  for control in ["Race", "Copy a link"] { tab.click(control) }
+  (_, code) = (tab.copied() else "").cut('#')
+  friend = open_tab("/#{code else ""}", browser: "friend")
+  expect mode_on(friend) == ["Race"] and friend.texts(css(".notes h2")) == ["Long Reach"]
+  expect rhythm_on(friend) == Rhythm("P.S", "PS.", meter: :threes)
+
+  friend.visit("/#bend/fours/P.../P..d/408")
+  expect mode_on(friend) == ["Practice"]
+  expect mode_on(open_tab("/#bend/fours/P.../P..d/408")) == ["Practice"]
 }
 
 test "Undo brings back the rhythm that a link replaced, and a reload leaves it so" {

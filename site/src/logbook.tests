@@ -227,7 +227,7 @@ test "races have their own places, numbers and pins, and leave the older trials 
 
 test "a tab that races and one that practises can row at the same time" {
   first = open_page(address: "/#reach/fours/P/P/480")
-  second = helpers.open_race("/#reach/fours/P/P/480")
+  second = open_page(address: "/#race/reach/fours/P/P/480")
   first.click("Row")
   row_for(second, 80)
   expect lines(first) == ["1 home best 32 Load"] and lines(second) == ["1 home best 77 Load"]

@@ -1,5 +1,5 @@
 import test_tabs { css }
-import ./helpers { marks, open_page, open_race, points_of, rower_at }
+import ./helpers { marks, open_page, points_of, rower_at }
 
 with test_tabs
 
@@ -29,7 +29,7 @@ test "an invention is put on the boat, and can be undone" {
 
 test "in a race, the figures and the sketches go by what would really be rowed" {
   rests = ".".repeat(40)
-  tab = open_race("/#lake/fours/PPPS.PSP{rests}/PPP.SP.P{rests}/480")
+  tab = open_page(address: "/#race/lake/fours/PPPS.PSP{rests}/PPP.SP.P{rests}/480")
   expect tab.is_visible("Each loop goes 1.55 lengths and turns 3° right.")
   tab.click("Swap sides")
   expect tab.is_visible("Each loop goes 1.55 lengths and turns 3° left.")

@@ -1,7 +1,5 @@
 import test_tabs { BrowserTab, css, wait }
-import ./helpers {
-  NoSpeakers, lines, open_page, open_race, points_of, pulse_of, row_for, rower_at, step,
-}
+import ./helpers { NoSpeakers, lines, open_page, points_of, pulse_of, row_for, rower_at, step }
 
 with test_tabs, Speakers = NoSpeakers {}
 
@@ -141,7 +139,7 @@ test "the water slides past as the boat is pushed, and the bow swings away from 
 }
 
 test "in a race, a winded stroke is a dip in the splash, the tick and the hull" {
-  tab = open_race("/#reach/fours/P/P/480")
+  tab = open_page(address: "/#race/reach/fours/P/P/480")
   row_for(tab, 6)
   expect tab.count(css(".splash.is-pull")) == 6 and tab.count(css(".splash.is-dip")) == 6
   expect tab.count(css("#rower-left-4 .splash.is-dip")) == 1 and not tab.is_visible(css(".strayed"))
@@ -156,7 +154,7 @@ test "in a race, a winded stroke is a dip in the splash, the tick and the hull" 
 }
 
 test "the beat stays steady through edits that change who is winded" {
-  tab = open_race("/#lake/fours/P/P/480")
+  tab = open_page(address: "/#race/lake/fours/P/P/480")
   row_for(tab, 2)
   for seat in 1..=8 {
     keeps_the_beat(tab, () => tab.right_click(rower_at("left", seat)))
