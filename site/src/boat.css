@@ -47,6 +47,7 @@
 }
 .caption.right { top: 1% }
 .caption.left { bottom: 1% }
+.caption.breath { left: 89.8%; font-size: 0.8rem; line-height: 0.8 }
 
 /* The pulse is a stripe of highlighter, which comes at once and fades behind itself. */
 .bench { border-radius: 10px; transition: background-color 350ms }
@@ -77,5 +78,5 @@
   .caption { rotate: -90deg; font-size: 0.8rem; text-align: center }
   .caption.right { top: 12% }
   .caption.left { bottom: 12% }
-  .count { display: none }
+  .count, .caption.breath { display: none }
 }

@@ -1,7 +1,8 @@
 // The boat, which is the sequencer. Its bow is on the left, so the crew's right side is at the top.
+import ./breath
 import ./cursor
 import ./player
-import ./rhythm { Pair, Rower, Seat, Stroke, seat_count }
+import ./rhythm { Pair, Rower, Seat, Side, Stroke, seat_count }
 import ./rower { Figure }
 import ./score
 import ./sequencer { thump_at }
@@ -23,6 +24,11 @@ view Vessel() {
     <Woodwork/>
     <p class="caption right">"right side," <br/> "right ear"</p>
     <p class="caption left">"left side," <br/> "left ear"</p>
+    if player.mode == :race {
+      for side in Side.all {
+        <p class="caption breath {side.name}" aria-hidden="true">"breath"</p>
+      }
+    }
     <div class="crew">
       for seat in 0..seat_count { <Bench seat={seat}/> }
     </div>
@@ -47,6 +53,12 @@ view Bench(seat: Seat) {
 view RowerButton(place: Rower, heard: Stroke) {
   var is_mouse = false
   live stroke = score.plan.stroke(place)
+  live effort = if player.mode == :race { breath.effort_of(score.plan, place) } else { none }
+  live fitness = match @effort {
+    none => ""
+    some(effort) if effort.stroke == @stroke => ", breath {effort.breath}"
+    some(effort) => ", winded, breath {effort.breath}"
+  }
 
   // A mouse edits as it's pressed. A finger may be about to scroll, so it waits for the click.
   fn press(event: PointerEvent) {
@@ -57,7 +69,7 @@ view RowerButton(place: Rower, heard: Stroke) {
   <button
     id={cursor.id_of(place)}
     class="plain rower {place.side.name}"
-    aria-label="Seat {place.seat + 1}, {place.side.name}: {@stroke.label}"
+    aria-label="Seat {place.seat + 1}, {place.side.name}: {@stroke.label}{@fitness}"
     tabindex={if cursor.at == place { 0 } else { -1 }}
     on.focus={cursor.rest_on(place)}
     on.keydown={cursor.press(event)}
@@ -66,6 +78,6 @@ view RowerButton(place: Rower, heard: Stroke) {
     on.click={if event.click_count == 0 or not @is_mouse { score.click(place) }}
     on.contextmenu.prevent={score.give(place, :rest)}
   >
-    <Figure stroke={@stroke} heard={heard} key={player.restarts_heard}/>
+    <Figure stroke={@stroke} effort={@effort} heard={heard} key={player.restarts_heard}/>
   </button>
 }

@@ -1,4 +1,4 @@
-import test_tabs { css, open_tab }
+import test_tabs { BrowserTab, css, open_tab }
 import ./helpers { marks, rower_at }
 
 with test_tabs
@@ -47,4 +47,44 @@ test "a drag that's let go off the boat is over" {
   tab.pointer_up()
   tab.hover(rower_at("right", 8))
   expect marks(tab, "right", 8) == "Pdd.P..d"
+}
+
+// The breath that's shown after one side's first seats, with an x after each that's winded.
+fn gauges(tab: BrowserTab, side: Str, seats: Int) -> Text {
+  List
+    .filled_by(seats, i => {
+      rower = "#rower-{side}-{i + 1}"
+      tab.texts(css("{rower} .gauge")).join("") + "x".repeat(tab.count(css("{rower} .struck")))
+    })
+    .join(" ")
+}
+
+test "a race shows each side's breath and its winded rowers, and a swap mirrors them" {
+  rests = ".".repeat(40)
+  tab = open_tab("/#race/lake/fours/PPPS.PSP{rests}/PPP.SP.P{rests}/480")
+  for (first, second) in [("left", "right"), ("right", "left")] {
+    expect gauges(tab, first, 8) == "6 3 0 0x 5 2 0 0x" and marks(tab, first, 8) == "PPPS.PSP"
+    expect gauges(tab, second, 8) == "6 3 0 3 2 2x 7 4" and tab.count(css(".struck")) == 3
+    expect tab.name_of(rower_at(first, 4)) == "Seat 4, {first}: shout, winded, breath 0"
+    expect tab.name_of(rower_at(second, 4)) == "Seat 4, {second}: rest, breath 3"
+    tab.click("Swap sides")
+  }
+
+  expect tab.count(css(".gauge")) == 96
+  tab.click("Practice")
+  expect tab.count(css(".gauge, .struck")) == 0
+  expect tab.name_of(rower_at("left", 4)) == "Seat 4, left: shout"
+}
+
+fn winded_seats(tab: BrowserTab, side: Str) -> List<Int> {
+  List
+    .filled_by(48, i => i + 1)
+    .filter(seat => tab.name_of(rower_at(side, seat)).contains("winded"))
+}
+
+test "the winded seats follow the thump" {
+  tab = open_tab("/#race/reach/fours/P.Sd/P.Sd/480")
+  for side in ["left", "right"] { expect winded_seats(tab, side) == [25, 33, 41] }
+  tab.type("Thump", "Thump in threes")
+  for side in ["left", "right"] { expect winded_seats(tab, side) == [17, 29, 37, 41] }
 }

@@ -26,6 +26,25 @@
 .still { fill: #9a9484; stroke: none }
 .swirl { stroke: var(--paper); stroke-width: 1.1; stroke-linecap: round }
 
+/* In a race the marks come closer, so that the gauges fit without the boat growing. */
+.wake { transform: translateY(-53px) }
+.racing .wake { transform: translateY(-46px) scale(0.86) }
+.racing .paddle { scale: 0.72 }
+.gauge rect { fill: #fffdf5 }
+.gauge path { fill: #a9d6df }
+.gauge text { fill: var(--ink); font-size: 13px; text-anchor: middle; dominant-baseline: central }
+
+/* A winded stroke is crossed out, but what's written still shows. */
+.winded .mark { opacity: 0.4 }
+.winded .paddle { transform: rotate(6deg) scale(0.95) }
+.struck { stroke: #201815; stroke-width: 2.2; stroke-linecap: round }
+
+/* boat.css flips the left side, and stands the boat upright on a narrow screen. */
+:global(.left) .gauge text { scale: 1 -1 }
+@media (max-width: 860px) {
+  .gauge text { transform: rotate(-90deg) }
+}
+
 .heard-dip { --sweep: 22deg; --spread: 1.3 }
 .heard-pull { --sweep: 48deg; --spread: 2.3 }
 .heard-shout { --sweep: 66deg; --spread: 2.4 }

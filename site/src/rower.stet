@@ -1,17 +1,25 @@
 // One rower from above, facing left, with the keel along the bottom and the water at the top.
+import ./breath { Breath, Effort, most_breath }
 import ./rhythm { Stroke }
 
 // `stroke` is what they're told to row, and `heard` is what they have just rowed. The splash goes
 // by the second, so an edit can't show a stroke that wasn't heard, or hide one that was.
-pub view Figure(stroke: Stroke, heard: Stroke) {
+// There's only an `effort` in a race.
+pub view Figure(stroke: Stroke, effort: Effort?, heard: Stroke) {
+  live is_winded = effort is some(made) and made.stroke != stroke
+
   <svg
     class="figure is-{stroke.name} heard-{heard.name}"
+    class.racing={effort is not none}
+    class.winded={@is_winded}
     viewBox="-10.5 -70 21 70"
     aria-hidden="true"
   >
-    <g transform="translate(0 -53)">
+    if effort is some(made) { <Gauge breath={made.breath}/> }
+    <g class="wake">
       if heard != :rest { <Splash stroke={heard}/> }
       <Mark stroke={stroke}/>
+      if @is_winded { <path class="struck" d="M-7.5 -7.5l15 15m0 -15l-15 15"/> }
     </g>
     <g transform="translate(2 -12.5)">
       <path class="knees" d="M2 -2.5l-9 -1M2 3l-9 1.5"/>
@@ -22,6 +30,15 @@ pub view Figure(stroke: Stroke, heard: Stroke) {
       <g class="body"><Body/></g>
     </g>
   </svg>
+}
+
+// Side by side, the gauges make a graph of a side's breath along the boat.
+view Gauge(breath: Breath) {
+  <g class="gauge" transform="translate(0 -57)">
+    <rect x="-10.5" y="-13" width="21" height="13"/>
+    <path d="M-10.5 0h21v{-13.0 * F64(breath) / F64(most_breath)}h-21z"/>
+    <g transform="translate(0 -6.5)"><text>{breath}</text></g>
+  </g>
 }
 
 view Splash(stroke: Stroke) {
