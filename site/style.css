@@ -9,6 +9,7 @@
   --pencil: #66625a;
   --highlighter: #f7cf3d;
   --home: #26703a;
+  --rival: #9c3590;
   --rest: #d9c7a3;
   --dip: #12868c;
   --pull: #24449b;

@@ -24,7 +24,7 @@ path { fill: none; stroke-linecap: round; stroke-linejoin: round }
 .ink .ticks { stroke: var(--stroke); stroke-width: 1.5 }
 .ink .cross { stroke: var(--shout); stroke-width: 3.5 }
 
-.little-boat { transition-property: translate, rotate; transition-timing-function: linear }
+.little-boat, .rival-boat { transition-property: translate, rotate; transition-timing-function: linear }
 .little-boat path { fill: #2b211c; stroke: var(--paper); stroke-width: 4; paint-order: stroke }
 .little-boat .benches {
   stroke: #e3b341;
@@ -33,6 +33,8 @@ path { fill: none; stroke-linecap: round; stroke-linejoin: round }
   stroke-linecap: butt;
 }
 .little-boat circle { fill: #e3b341 }
+.rival-boat path { stroke: var(--rival); stroke-width: 5 }
+.rival-boat path:first-child { fill: #fdeefa }
 
 .pencil path { stroke: #77736b; stroke-width: 1.2; opacity: 0.8; vector-effect: non-scaling-stroke }
 .pencil.pointed path { stroke: #2b2925; stroke-width: 3.5 }

@@ -49,6 +49,9 @@ pub view Chart() {
           <Water water={player.water}/>
           <Scenery water={player.water}/>
           for entry in @earlier { <Pencil trial={entry}/> }
+          if player.rival is some(rival) {
+            <RivalBoat hull={rival.hull_after(player.run.rowed.size)}/>
+          }
           <Forecast trial={player.forecast}/>
           <Ink trial={player.run}/>
           <LittleBoat hull={player.run.hull()}/>
@@ -140,14 +143,28 @@ view Cross(at: Point) {
 }
 
 view LittleBoat(hull: Hull) {
-  <g
-    class="little-boat"
-    style.translate="{plot.size_of(hull.at.x)}px {plot.size_of(-hull.at.y)}px"
-    style.rotate="{F64(hull.heading) / F64(degree)}deg"
-    style.transition-duration="{player.glide_ms}ms"
-  >
+  <Afloat class="little-boat" hull={hull}>
     <path d="M0 -52Q10 -20 8 22L3 42L6 47L0 54L-6 47L-3 42L-8 22Q-10 -20 0 -52Z"/>
     <path class="benches" d="M0 -22V28"/>
     <circle cy="46" r="3"/>
+  </Afloat>
+}
+
+// It's broad and pale, and lies under the dots and the ink, so both boats show in a dead heat.
+view RivalBoat(hull: Hull) {
+  <Afloat class="rival-boat" hull={hull}>
+    <path d="M0 -54L22 -24V44H-22V-24Z"/>
+    <path d="M-22 -4l22 -16l22 16M-22 22l22 -16l22 16"/>
+  </Afloat>
+}
+
+view Afloat(hull: Hull, children: view(), ...g) {
+  <g
+    style.translate="{plot.size_of(hull.at.x)}px {plot.size_of(-hull.at.y)}px"
+    style.rotate="{F64(hull.heading) / F64(degree)}deg"
+    style.transition-duration="{player.glide_ms}ms"
+    ...
+  >
+    children()
   </g>
 }

@@ -158,3 +158,39 @@ test "a channel's frame still takes in its pencil lines" {
   for control in ["Rub out", "Rub them out"] { tab.click(control) }
   expect framing(tab) != with_line
 }
+
+fn pose_of(tab: BrowserTab, boat: Str) -> Text {
+  style = tab.attribute(css(boat), "style") else ""
+  style.split(';').list().filter(rule => not rule.contains("transition")).join(";")
+}
+
+test "the rival keeps step with my trial, whatever I row, and starts again when I do" {
+  set_time_limit(120s)
+  twin = open_page(address: "/#race/bend/fours/PP.d/S.Sd/480")
+  start = pose_of(twin, ".little-boat")
+  row_for(twin, 30)
+  twin.click("Pause")
+
+  tab = open_page(address: "/#race/bend/fours/P/d/480")
+  expect pose_of(tab, ".rival-boat") == start
+  row_for(tab, 30)
+  tab.click("Pause")
+  wait(1s)
+  expect pose_of(tab, ".rival-boat") == pose_of(twin, ".little-boat")
+  expect pose_of(tab, ".rival-boat") != start
+  tab.click("Restart")
+  wait(step)
+  expect pose_of(tab, ".rival-boat") == start
+}
+
+test "the rival stops once it's home, until the next race begins" {
+  set_time_limit(120s)
+  tab = open_page(address: "/#race/reach/fours/P.P.P.dd/P.P.P.dd/480")
+  row_for(tab, 65)
+  home = pose_of(tab, ".little-boat")
+  wait(step * 31)
+  expect pose_of(tab, ".rival-boat") == home and pose_of(tab, ".little-boat") != home
+  wait(step)
+  expect pose_of(tab, ".rival-boat") == pose_of(tab, ".little-boat")
+  expect pose_of(tab, ".rival-boat") != home
+}

@@ -2,6 +2,7 @@
 import widgets/dialog
 import widgets/shortcuts { Command }
 import ./player
+import ./remarks
 import ./score
 
 type Id = play | restart | swap | to_bow | to_stern | undo | redo | help
@@ -66,6 +67,12 @@ pub view Help() {
       </p>
       <p>
         "Each channel keeps seven trials, and you can pin three of them so that they stay. Click a trial's pin, or press Enter on it."
+      </p>
+      <p>
+        "In a race, the number beside each rower is their side's breath after that seat. {remarks.on_breath} It then costs nothing, and a winded shout helps nobody."
+      </p>
+      <p>
+        "To win, get home in fewer steps than the rival, without editing on the way. Races have a log of their own, and a win puts a cup on the channel's tab."
       </p>
       <shortcuts.Sheet commands={@commands}/>
     </div>

@@ -92,3 +92,9 @@ test "Space, Enter and the arrows belong to a drop-down" {
   tab.press(each("space", "enter"))
   expect tab.is_visible("Row") and tab.is_focused(label)
 }
+
+test "the help explains breath" {
+  tab = open_page()
+  tab.press("?")
+  expect tab.has_text(role(:dialog), "A pull costs 3 and a shout 2")
+}

@@ -38,6 +38,7 @@
 .dots::before { border-top: 3px dotted var(--pull) }
 .pen::before { border-top: 2px solid var(--ink) }
 .lead::before { border-top: 1px solid var(--pencil) }
+.rival::before { height: 0.8rem; border: 2px solid var(--rival); border-radius: 0 50% 50% 0; background: #fdeefa }
 
 /* The chart ends with the window, and the notes and the log run on below it. */
 @media (width > 1180px) {

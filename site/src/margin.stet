@@ -37,5 +37,6 @@ view Key() {
     <li class="dots">"where this rhythm will go"</li>
     <li class="pen">"this {player.mode.noun}, with a tick for each stroke"</li>
     <li class="lead">"earlier {player.mode.noun}s"</li>
+    if player.rival is not none { <li class="rival">"the rival's boat"</li> }
   </ul>
 }

@@ -13,6 +13,14 @@ p { margin: 0; line-height: 1.3 }
 .home { --tone: var(--home) }
 .aground { --tone: #b0341e }
 
+.rival {
+  display: grid;
+  justify-items: start;
+  gap: 0.3rem;
+  padding-left: 0.7rem;
+  border-left: 3px solid var(--rival);
+}
+
 .shelf { display: grid; grid-template-columns: repeat(3, minmax(0, 1fr)) }
 .shelf button {
   display: grid;

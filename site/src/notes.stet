@@ -20,6 +20,15 @@ pub view Notes() {
       <p><strong>{remarks.outlook(player.forecast)}</strong></p>
       <p>{remarks.each_loop(player.rowing)}</p>
     </div>
+    if player.rival is some(rival) {
+      <div class="rival">
+        <p>"The rival gets home in {rival.steps} steps, with an invented rhythm."</p>
+        <button class="small" on.click={score.switch_to(rival.rhythm)}>
+          "Take the rival's rhythm"
+        </button>
+      </div>
+    }
+    if player.mode == :race { <p class="aside">{remarks.on_breath}</p> }
     <p class="aside">
       "A stroke swings the bow away from its own side: a dip by 3°, a pull by 6° and a shout by 9°. A pull pushes hardest."
     </p>

@@ -1,5 +1,6 @@
 import test_tabs { css }
-import ./helpers { marks, open_page, points_of, rower_at }
+import ./helpers { marks, open_page, points_of, rhythm_on, rower_at }
+import ./rhythm { Rhythm }
 
 with test_tabs
 
@@ -40,4 +41,24 @@ test "in a race, the figures and the sketches go by what would really be rowed" 
   expect raced == points_of(tab, ".forecast .judged")
   tab.click("Practice")
   expect points_of(tab, sketch) != raced
+}
+
+test "the margin explains breath in a race, and gives the rival's time where there is one" {
+  (link, has_breath, time) = each(
+    ("race/bend", true, "The rival gets home in 68 steps, with an invented rhythm."),
+    ("race/lake", true, ""),
+    ("bend", false, ""),
+  )
+  tab = open_page(address: "/#{link}/fours/P/P/480")
+  expect tab.has_text(css(".notes"), "A pull costs 3 and a shout 2") == has_breath
+  expect tab.texts(css(".notes .rival p")).join("") == time
+  expect tab.is_visible(css(".rival-boat")) == not time.is_empty()
+}
+
+test "the rival's rhythm can be taken, thump and all, and Undo brings mine back" {
+  tab = open_page(address: "/#race/hairpin/fours/P/d/480")
+  tab.click("Take the rival's rhythm")
+  expect rhythm_on(tab) == Rhythm("SS.", "S.PP.d", meter: :threes)
+  tab.click("Undo")
+  expect rhythm_on(tab) == Rhythm("P", "d")
 }

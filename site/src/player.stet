@@ -8,6 +8,7 @@ import ./entry { Entry }
 import ./logbook
 import ./pulse { Pace }
 import ./rhythm { Rhythm }
+import ./rival { Rival, rival_on }
 import ./score
 import ./sequencer { Beat, Event, Orders, Sequencer }
 import ./speakers { Speakers }
@@ -28,6 +29,8 @@ pub live rowing = breath.as_rowed(score.plan, @mode)
 // The trial that's being rowed, and the one that the rhythm as it now stands would make.
 pub var run = Trial(:bend)
 pub live forecast = trial.forecast(@water, @rowing)
+
+pub live rival: Rival? = if @mode == :race { rival_on(@water) } else { none }
 
 // The last few beats that were heard, oldest first.
 pub var ringing: List<Beat> = []

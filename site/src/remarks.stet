@@ -14,6 +14,11 @@ pub table advice(water: Channel) -> Str {
   :lake    => "No banks and no finish. Six loops, to draw whatever you like."
 }
 
+pub const on_breath = "Each side begins every loop with 8 breath, the most it can hold. "
+  + "A pull costs 3 and a shout 2, or 1 less on the thump, and a dip is free. "
+  + "A rest gives back 3, or 5 if the other side shouts. "
+  + "A stroke that costs more than its side has is winded: it's crossed out, and rowed as a dip."
+
 pub fn each_loop(plan: Rhythm) -> Text {
   if plan.is_silent() { return "Only the thump is sounding." }
 
