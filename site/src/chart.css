@@ -77,6 +77,8 @@ path { fill: none; stroke-linecap: round; stroke-linejoin: round }
 }
 
 .stamp.home { color: var(--home); font-size: 1.7rem; rotate: -7deg }
+.stamp.lost { color: var(--rival) }
+.stamp small { display: block; color: inherit; font-size: max(0.65em, 0.75rem); line-height: 1.2; text-align: center }
 @keyframes stamp { from { scale: 2; opacity: 0 } }
 
 .strayed {

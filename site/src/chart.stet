@@ -23,6 +23,8 @@ live pencilled = @framed.flat_map(entry => places(hull.course(entry.rowed)))
 live dotted = places(player.forecast.hulls[..=player.forecast.judged_steps()])
 live frame = plot.frame_around(@bends + @pencilled + @dotted + places(player.run.hulls))
 
+live standing = player.decided?.standing(player.run.channel)
+
 fn places(hulls: [Hull]) -> List<Point> { hulls.map(hull => hull.at) }
 
 pub view Chart() {
@@ -59,12 +61,20 @@ pub view Chart() {
       </svg>
     </Zoomable>
     match player.run.verdict {
-      :home(step) => <p class="stamp home">"Home in {step}"</p>
+      :home(step) => <p class="stamp home" class.lost={@standing is some(:lost(_))}>
+        "Home in {step}"
+        if @standing is some(standing) {
+          " " <small>{standing.label()}</small>
+        } else if player.decided?.mode == :race {
+          " " <small>"edited on the way"</small>
+        }
+      </p>
       :aground(_, _) => <p class="stamp">"Aground"</p>
       :open => {}
     }
     if not player.run.keeps_to(player.rowing) {
-      <p class="strayed">"Edited on the way. The next {player.mode.noun} will follow the dots."</p>
+      moment = if @standing is none { "on the way" } else { "since the finish" }
+      <p class="strayed">"Edited {moment}. The next {player.mode.noun} will follow the dots."</p>
     }
     <Numbers zoom={@zoom}/>
   </div>

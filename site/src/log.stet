@@ -110,6 +110,9 @@ view Cell(line: Line, field: Text) {
       <span class.home={trial.is_home()}>{line.outcome}</span>
       if @best == line.number { " " <mark>"best"</mark> }
       if trial.is_pinned { " " <em>"pinned"</em> }
+      if trial.standing(player.water) is some(standing) {
+        " " <small class="standing">{standing.label()}</small>
+      }
       if trial.was_edited() { " " <small>"edited on the way"</small> }
     }
     "steps" => "{line.steps}"

@@ -203,7 +203,7 @@ test "races have their own places, numbers and pins, and leave the older trials 
   expect lines(tab) == [] and tab.count(css(".pencil, .won")) == 0
   row_for(tab, 121)
   call_off(tab)
-  expect lines(tab) == ["1 home best 121 Load"] and tab.count(css(".won")) == 1
+  expect lines(tab) == ["1 home best lost by 53 121 Load"] and tab.count(css(".won")) == 1
   tab.click("Pin race 1")
   for seat in 1..=8 {
     tab.click(helpers.rower_at("left", seat))
@@ -230,5 +230,6 @@ test "a tab that races and one that practises can row at the same time" {
   second = open_page(address: "/#race/reach/fours/P/P/480")
   first.click("Row")
   row_for(second, 80)
-  expect lines(first) == ["1 home best 32 Load"] and lines(second) == ["1 home best 77 Load"]
+  expect lines(first) == ["1 home best 32 Load"]
+    and lines(second) == ["1 home best lost by 12 77 Load"]
 }

@@ -22,8 +22,10 @@
 }
 .waters :global([role="tab"]) { padding-inline: 0.15rem; white-space: nowrap }
 .plot { margin: 0; padding: 0 }
-.won { display: inline-flex; margin-left: -0.25rem; color: var(--home) }
-.won :global(svg) { width: 0.8rem; height: 0.8rem; fill: currentColor }
+.won, .cup { display: inline-flex; margin-left: -0.25rem; color: var(--home) }
+:is(.won, .cup) :global(svg) { width: 0.8rem; height: 0.8rem; fill: currentColor }
+.cup { color: #8a6100 }
+.cup :global(svg) { fill: var(--highlighter) }
 
 .key {
   margin: 0;

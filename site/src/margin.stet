@@ -21,8 +21,12 @@ pub view Margin() {
       >
         view label(water) {
           {water.title}
-          if logbook.entries(water, player.mode).any(trial => trial.is_home()) {
+          trials = logbook.entries(water, player.mode)
+          if trials.any(trial => trial.is_home()) {
             <span class="won" role="img" aria-label="(rowed home)"><Icon name={icons.flag}/></span>
+          }
+          if trials.any(trial => trial.standing(water) is some(:won(_))) {
+            <span class="cup" role="img" aria-label="(race won)"><Icon name={icons.trophy}/></span>
           }
         }
       </tabs.Tabs>

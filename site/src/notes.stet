@@ -17,7 +17,7 @@ pub view Notes() {
       class.home={player.forecast.verdict is :home(_)}
       class.aground={player.forecast.verdict is :aground(_, _)}
     >
-      <p><strong>{remarks.outlook(player.forecast)}</strong></p>
+      <p><strong>{remarks.outlook(player.forecast, mode: player.mode)}</strong></p>
       <p>{remarks.each_loop(player.rowing)}</p>
     </div>
     if player.rival is some(rival) {

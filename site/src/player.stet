@@ -30,6 +30,9 @@ pub live rowing = breath.as_rowed(score.plan, @mode)
 pub var run = Trial(:bend)
 pub live forecast = trial.forecast(@water, @rowing)
 
+// The trial as it stood at its verdict, which an edit after that doesn't change.
+pub var decided: Entry? = none
+
 pub live rival: Rival? = if @mode == :race { rival_on(@water) } else { none }
 
 // The last few beats that were heard, oldest first.
@@ -182,7 +185,10 @@ fn row(beat: Beat, plan: Rhythm, mode: Mode) {
   @last_mode = mode
   was_open = @run.verdict == :open
   @run.row(beat.pair)
-  if was_open and @run.verdict != :open { log_trial() }
+  if was_open and @run.verdict != :open {
+    @decided = entry_so_far()
+    log_trial()
+  }
 
   @ringing.push(beat)
   if @ringing.size > splash_steps { _ = @ringing.remove(0) }
@@ -191,6 +197,7 @@ fn row(beat: Beat, plan: Rhythm, mode: Mode) {
 fn begin_trial() {
   if @run.verdict == :open { log_trial() }
   @run = Trial(@water)
+  @decided = none
 }
 
 // The browser may bring the page back just as it was, so the trial isn't ended.
@@ -201,9 +208,9 @@ task log_on_leaving {
   }
 }
 
-fn log_trial() {
-  logbook.note(@run.channel, Entry(@run, @last_rowed, mode: @last_mode))
-}
+fn entry_so_far() -> Entry { Entry(@run, @last_rowed, mode: @last_mode) }
+
+fn log_trial() { logbook.note(@run.channel, entry_so_far()) }
 
 // The pen and the pulse are always on the same step.
 tested claim if @ringing.last() is some(beat) {

@@ -1,8 +1,10 @@
 // What the margin says about a channel, a rhythm and a trial.
+import ./breath { Mode }
 import ./channel { Channel }
 import ./compass { degree, length }
 import ./hull
 import ./rhythm { Rhythm, seat_count }
+import ./rival
 import ./trial { Trial }
 
 pub table advice(water: Channel) -> Str {
@@ -32,8 +34,15 @@ fn turning(degrees: Int) -> Text {
   if degrees < 0 { "turns {-degrees}° left" } else { "turns {degrees}° right" }
 }
 
-pub fn outlook(forecast: Trial) -> Text {
+pub fn outlook(forecast: Trial, mode: Mode = :practice) -> Text {
+  standing = if mode == :race {
+    rival.standing_of(forecast.channel, forecast.verdict)
+  } else {
+    none
+  }
+
   match forecast.verdict {
+    :home(step) if standing is some(race) => "This one gets home, in {step} steps: {race.label()}."
     :home(step) => "This one gets home, in {step} steps."
     :aground(step, bank) => "This one hits the {bank.name} bank {moment(step)}."
     :open if forecast.rowed.all(pair => pair.is_rest()) => "Nobody is rowing. Click a rower."
