@@ -11,6 +11,7 @@ p { margin: 0; line-height: 1.3 }
 }
 .outlook strong { color: var(--tone) }
 .home { --tone: var(--home) }
+.lost { --tone: var(--rival) }
 .aground { --tone: #b0341e }
 
 .rival {

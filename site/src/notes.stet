@@ -4,10 +4,17 @@ import ./inventions { Invention }
 import ./player
 import ./plot
 import ./remarks
+import ./rival { standing_of }
 import ./score
 import ./trial
 
 pub view Notes() {
+  live standing = if player.mode == :race {
+    standing_of(player.water, player.forecast.verdict)
+  } else {
+    none
+  }
+
   <section class="notes" aria-label="Notes">
     <h2>{player.water.title}</h2>
     <p>{remarks.advice(player.water)}</p>
@@ -15,9 +22,10 @@ pub view Notes() {
       class="outlook"
       role="status"
       class.home={player.forecast.verdict is :home(_)}
+      class.lost={@standing is some(:lost(_))}
       class.aground={player.forecast.verdict is :aground(_, _)}
     >
-      <p><strong>{remarks.outlook(player.forecast, mode: player.mode)}</strong></p>
+      <p><strong>{remarks.outlook(player.forecast, standing: @standing)}</strong></p>
       <p>{remarks.each_loop(player.rowing)}</p>
     </div>
     if player.rival is some(rival) {

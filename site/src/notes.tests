@@ -62,3 +62,8 @@ test "the rival's rhythm can be taken, thump and all, and Undo brings mine back"
   tab.click("Undo")
   expect rhythm_on(tab) == Rhythm("P", "d")
 }
+
+test "the forecast says how a race would come out" {
+  tab = open_page(address: "/#race/reach/fours/P.Sd/P.Sd/480")
+  expect tab.is_visible("This one gets home, in 64 steps: won by 1.")
+}

@@ -1,10 +1,9 @@
 // What the margin says about a channel, a rhythm and a trial.
-import ./breath { Mode }
 import ./channel { Channel }
 import ./compass { degree, length }
 import ./hull
 import ./rhythm { Rhythm, seat_count }
-import ./rival
+import ./rival { Standing }
 import ./trial { Trial }
 
 pub table advice(water: Channel) -> Str {
@@ -34,13 +33,7 @@ fn turning(degrees: Int) -> Text {
   if degrees < 0 { "turns {-degrees}° left" } else { "turns {degrees}° right" }
 }
 
-pub fn outlook(forecast: Trial, mode: Mode = :practice) -> Text {
-  standing = if mode == :race {
-    rival.standing_of(forecast.channel, forecast.verdict)
-  } else {
-    none
-  }
-
+pub fn outlook(forecast: Trial, standing: Standing? = none) -> Text {
   match forecast.verdict {
     :home(step) if standing is some(race) => "This one gets home, in {step} steps: {race.label()}."
     :home(step) => "This one gets home, in {step} steps."

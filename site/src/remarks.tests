@@ -1,4 +1,3 @@
-import ./breath
 import ./trial { forecast }
 
 expect each_loop(Rhythm("S...", "d...")) == "Each loop goes 1.80 lengths and turns 72° right."
@@ -12,6 +11,3 @@ expect outlook(forecast(:lake, Rhythm("P", "P"))) == "Nothing to hit out here."
 
 expect outlook(forecast(:reach, Rhythm("d...", "d...")))
   == "This one is still short of the line after 6 loops."
-
-expect outlook(forecast(:reach, breath.as_rowed(Rhythm("P.Sd", "P.Sd"), :race)), mode: :race)
-  == "This one gets home, in 64 steps: won by 1."
