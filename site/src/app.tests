@@ -1,5 +1,5 @@
-import test_tabs { BrowserTab, css, open_blank_tab, open_tab }
-import ./helpers { NoSpeakers, marks, row_for, rower_at }
+import test_tabs { css, open_blank_tab, open_tab }
+import ./helpers { NoSpeakers, is_above_the_fold, marks, row_for, rower_at }
 
 with test_tabs, Speakers = NoSpeakers {}
 
@@ -64,11 +64,6 @@ test "random use breaks nothing" {
   tab.click("Row")
   tab.run_random_steps(60)
   expect tab.count(css(".rower")) == 96
-}
-
-fn is_above_the_fold(tab: BrowserTab, selector: Str, height: Int) -> Bool {
-  boxes = tab.bounding_boxes(css(selector))
-  not boxes.is_empty() and boxes.all(box => box.y >= 0.0 and box.y + box.height <= F64(height))
 }
 
 test "at 1366 by 650, the rowers, the chart and its buttons are in view as the boat gets home" {

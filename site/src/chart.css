@@ -96,6 +96,7 @@ path { fill: none; stroke-linecap: round; stroke-linejoin: round }
 
 @media (max-width: 500px) {
   .stamp, .stamp.home { top: 0.7rem; right: 0.5rem; font-size: 0.9rem }
+  .stamp:has(small) { padding-inline: 0.3rem; letter-spacing: 0 }
   .strayed { max-width: 70%; padding: 0.1rem 0.3rem; font-size: 0.7rem }
 
   /* The zoom's buttons would cover the start line, and a pinch does their job. */

@@ -98,3 +98,14 @@ test "the help explains breath" {
   tab.press("?")
   expect tab.has_text(role(:dialog), "A pull costs 3 and a shout 2")
 }
+
+test "a race can be chosen, and the rival's rhythm taken, by keyboard" {
+  tab = open_page()
+  tab.focus("Pace")
+  for key in ["shift+tab", "enter"] { tab.press(key) }
+  expect tab.is_focused("Race") and tab.attribute("Race", "aria-pressed") == "true"
+  tab.focus("Help")
+  for key in ["tab", "enter", "space"] { tab.press(key) }
+  wait(step * 3 / 2)
+  expect marks(tab, "right", 4) == "S.Sd" and pulse_of(tab) == "rower-left-2"
+}

@@ -90,3 +90,8 @@ pub fn corners_of(path: Str) -> List<(F64, F64)> {
     (x.to_float() else panic("no x"), y?.to_float() else panic("no y"))
   })
 }
+
+pub fn is_above_the_fold(tab: BrowserTab, selector: Str, height: Int) -> Bool {
+  boxes = tab.bounding_boxes(css(selector))
+  not boxes.is_empty() and boxes.all(box => box.y >= 0.0 and box.y + box.height <= F64(height))
+}

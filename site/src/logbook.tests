@@ -1,7 +1,11 @@
 import random
 import test_tabs { BrowserTab, css, open_blank_tab, wait }
-import ./helpers { NoSpeakers, any_rhythm, call_off, lines, open_page, pulse_of, row_for }
-import ./rhythm { Rhythm }
+import ./breath
+import ./helpers {
+  NoSpeakers, any_rhythm, call_off, is_above_the_fold, lines, open_page, pulse_of, row_for,
+}
+import ./rhythm { Rhythm, Rower, Side, Stroke }
+import ./rival
 import ./speakers { Speakers }
 import ./trial { Verdict, forecast }
 
@@ -232,4 +236,54 @@ test "a tab that races and one that practises can row at the same time" {
   row_for(second, 80)
   expect lines(first) == ["1 home best 32 Load"]
     and lines(second) == ["1 home best lost by 12 77 Load"]
+}
+
+// Every rival can be beaten by changing one stroke of its own rhythm.
+fn open_with_every_cup(tab: BrowserTab) {
+  var won = Book {}
+  for (water, side, seat, stroke) in [
+    (Channel.reach, Side.left, 1, Stroke.dip),
+    (Channel.bend, Side.right, 5, Stroke.pull),
+    (Channel.hairpin, Side.right, 0, Stroke.pull),
+    (Channel.eel, Side.right, 10, Stroke.pull),
+    (Channel.corners, Side.right, 6, Stroke.shout),
+  ] {
+    var plan = copy rival.rival_on(water)?.rhythm else panic("there's no rival")
+    plan.give(Rower { side, seat }, stroke)
+    run = forecast(water, breath.as_rowed(plan, :race))
+    won.pages[water] = [Entry { ..Entry(run, plan, mode: :race), number: 1, is_pinned: true }]
+  }
+
+  tab.store(:local, "races", json.encode(won))
+  tab.visit("/#race/reach/threes/P.S/PS./480")
+}
+
+test "with a cup on every tab, the boat and the chart still fit the window" {
+  set_time_limit(120s)
+  tab = open_blank_tab()
+  open_with_every_cup(tab)
+  expect tab.count(css(".cup")) == 5
+  for (width, height) in [
+    (1366, 650), (1200, 650), (1180, 650), (1024, 650), (900, 700), (861, 700),
+  ] {
+    tab.resize(width, height)
+    expect is_above_the_fold(tab, ".modes, .gauge, .chart, .chart button", height)
+  }
+}
+
+test "a race can be rowed and pinned on a phone" {
+  set_time_limit(180s)
+  tab = open_blank_tab()
+  tab.add_touch_screen()
+  tab.resize(390, 800)
+  open_with_every_cup(tab)
+  for control in ["Practice", "Race", "Take the rival's rhythm", "Undo"] { tab.tap(control) }
+  row_for(tab, 54)
+  for control in ["Pause", "Pin race 2"] { tab.tap(control) }
+  expect lines(tab)[0] == "2 home best pinned won by 11 54 Load"
+  for width in [390, 340] {
+    tab.resize(width, 800)
+    expect not tab.overflows_horizontally(css("html"))
+    expect not tab.overflows_horizontally(css(".margin")) and tab.count(css(".cup")) == 5
+  }
 }

@@ -50,7 +50,12 @@
 }
 
 @media (860px < width <= 1180px) {
-  .plot { height: clamp(12rem, 100dvh - 11vw - 15.8rem, 44rem) }
+  /* Flags and cups can take the tabs onto a second row, which comes out of the chart's height. */
+  .waters {
+    display: grid;
+    grid-template: min-content minmax(0, 1fr) / minmax(0, 1fr);
+    height: calc(clamp(12rem, 100dvh - 11vw - 15.8rem, 44rem) + 2.5rem);
+  }
   .margin { grid-template-columns: minmax(0, 1fr) minmax(0, 2.1fr) }
   .side:last-child { grid-column: 1 / -1; grid-template-columns: subgrid; align-items: start }
   .key { order: -1 }
@@ -74,4 +79,7 @@
   }
   .waters :global([role="tab"]) { min-height: 2rem; padding: 0; font-size: 0.85rem }
   .plot { height: min(62vw, 55dvh) }
+
+  /* A tab has room for one icon here, and a cup says all that the flag would. */
+  .won:has(+ .cup) { display: none }
 }
