@@ -104,7 +104,10 @@ pub spec fn Channel.is_afloat_to(self, from: Point, to: Point, last: Int) -> Boo
 
 pub spec fn Channel.meets_first(self, from: Point, to: Point, spot: Spot) -> Bool {
   any part in 1..=parts {
-    @spot(from.toward(to, part)) == spot and @is_afloat_to(from, to, part - 1)
+    from.toward(to, part) returns _
+      and @spot(from.toward(to, part)) returns _
+      and @spot(from.toward(to, part)) == spot
+      and @is_afloat_to(from, to, part - 1)
   }
 }
 

@@ -77,6 +77,20 @@ pub fn Entry.standing(self, water: Channel) -> Standing? {
   if @mode == :race and @is_ranked() { rival.standing_of(water, @verdict) } else { none }
 }
 
+// However a race was rowed or edited, if it's logged as a win, then the rhythm that it's logged
+// with wins by as much `again` when it's rowed untouched.
+pub proof fn a_win_can_be_repeated(run: Trial, written: Rhythm, margin: Int, again: Trial) {
+  spec logged = Entry(run, written, mode: :race)
+
+  require logged.standing(run.channel) == :won(margin)
+  require again.channel == run.channel, again.is_over()
+  require again.keeps_to(breath.as_rowed(logged.rhythm, :race))
+
+  claim Entry(again, logged.rhythm, mode: :race).standing(run.channel) == :won(margin)
+
+  trial.getting_home_repeats(run, again, logged.rowed.size)
+}
+
 pub fn Entry.outcome(self) -> Str {
   match @verdict {
     :home(_) => "home"

@@ -2,8 +2,8 @@
 import ./breath
 import ./channel { Channel }
 import ./hull { Hull }
-import ./rhythm { Rhythm }
-import ./trial { Verdict, forecast }
+import ./rhythm { Rhythm, seat_count }
+import ./trial { Verdict, forecast, max_loops }
 
 fn rhythm_on(water: Channel) -> Rhythm? {
   match water {
@@ -21,6 +21,7 @@ fn rhythm_on(water: Channel) -> Rhythm? {
 
 // `steps` is how long it takes to get home.
 pub data Rival { rhythm: Rhythm, steps: Size, hulls: List<Hull> }
+  where steps <= max_loops * seat_count
 
 fn row_home(water: Channel, plan: Rhythm) -> Rival {
   run = forecast(water, breath.as_rowed(plan, :race))

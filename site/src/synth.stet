@@ -1,4 +1,5 @@
 // All that runs on the audio thread, where a busy page can't hold it up.
+import ./breath
 import ./mixer { Kit, Struck, full_scale }
 import ./pulse { Rate }
 import ./rhythm { Side }

@@ -127,3 +127,30 @@ pub proof fn matching_sides_go_straight(plan: Rhythm, trial: Trial, step: Size) 
 
   swapping_mirrors_the_course(plan, trial, trial, step)
 }
+
+proof fn same_strokes_make_the_same_course(first: Trial, again: Trial, steps: Size) {
+  require steps <= first.rowed.size, steps <= again.rowed.size
+  require every step in 0..steps { first.rowed[step] == again.rowed[step] }
+  claim every step in 0..=steps { first.hulls[step] == again.hulls[step] }
+
+  if steps > 0 { same_strokes_make_the_same_course(first, again, steps - 1) }
+}
+
+// Whoever rows the strokes that once got home gets home too, on the same step.
+pub proof fn getting_home_repeats(first: Trial, again: Trial, steps: Size) {
+  require first.verdict == :home(steps), steps <= 6 * 48
+  require again.channel == first.channel, again.is_over()
+  require every step in 0..min(steps, again.rowed.size) { first.rowed[step] == again.rowed[step] }
+  claim again.verdict == :home(steps)
+
+  same_strokes_make_the_same_course(first, again, min(steps, again.rowed.size))
+  step = min(steps, again.judged_steps())
+  prove step >= 1
+  (from, to) = (first.hulls[step - 1].at, first.hulls[step].at)
+  prove from == again.hulls[step - 1].at and to == again.hulls[step].at
+  prove step == steps or first.channel.is_afloat_to(from, to, compass.parts)
+  prove step == steps
+  prove first.channel.meets_first(from, to, :over_the_line)
+  prove not first.channel.is_afloat_to(from, to, compass.parts)
+  prove again.verdict != :open and again.judged_steps() == steps
+}

@@ -47,6 +47,8 @@ pub fn frames_keep_the_mirror(edit plain: Synth, edit twin: Synth, ear: Side) ->
     plain.ringing,
     plain.now + 1 - plain.sequencer.pulse.rate * timbres.milliseconds / 1000,
   )
+  orders = plain.sequencer.orders
+  proof breath.swapping_mirrors_the_breath(orders.rhythm, orders.mode, plain.sequencer.pulse.seat)
   plain.advance()
   twin.advance()
   prove twin.mirrors(plain)
