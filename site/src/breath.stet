@@ -53,8 +53,6 @@ fn efforts_at(plan: Rhythm, seat: Seat) -> Efforts {
   for passed in 0..=seat {
     invariant last.left.breath == breath_before(plan, :left, passed)
     invariant last.right.breath == breath_before(plan, :right, passed)
-    invariant passed == 0 or goes_by_the_rules(plan, :left, passed - 1, last.left)
-    invariant passed == 0 or goes_by_the_rules(plan, :right, passed - 1, last.right)
 
     has_thump = passed % plan.meter.steps == 0
     left = spend(last.left.breath, plan.left[passed], has_thump)

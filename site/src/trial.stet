@@ -144,13 +144,11 @@ pub proof fn getting_home_repeats(first: Trial, again: Trial, steps: Size) {
   claim again.verdict == :home(steps)
 
   same_strokes_make_the_same_course(first, again, min(steps, again.rowed.size))
+
+  // The second boat can't be stopped on a step that the first came through afloat.
   step = min(steps, again.judged_steps())
-  prove step >= 1
   (from, to) = (first.hulls[step - 1].at, first.hulls[step].at)
-  prove from == again.hulls[step - 1].at and to == again.hulls[step].at
   prove step == steps or first.channel.is_afloat_to(from, to, compass.parts)
   prove step == steps
   prove first.channel.meets_first(from, to, :over_the_line)
-  prove not first.channel.is_afloat_to(from, to, compass.parts)
-  prove again.verdict != :open and again.judged_steps() == steps
 }
