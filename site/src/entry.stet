@@ -51,6 +51,7 @@ pub fn Entry.new(run: Trial, take plan: Rhythm, mode: Mode = :practice) -> Entry
 // The entry as it would be logged if its strokes were rowed today.
 pub fn Entry.judged_again(self, water: Channel) -> Entry {
   claim result.number == @number and result.is_pinned == @is_pinned and result.mode == @mode
+  claim @mode == :practice or result.rhythm == @rhythm
 
   var run = Trial(water)
   for pair in @rowed { run.row(pair) }
@@ -61,6 +62,9 @@ pub fn Entry.is_home(self) -> Bool { @verdict is :home(_) }
 
 // Being winded isn't an edit.
 pub fn Entry.was_edited(self) -> Bool {
+  claim result
+    == not every step, pair in @rowed { pair == breath.pair_due(@rhythm, @mode, step % seat_count) }
+
   @rowed != breath.as_rowed(@rhythm, @mode).repeated(@rowed.size)
 }
 
@@ -140,6 +144,12 @@ pub fn best_of(entries: [Entry]) -> Size? {
     every earlier in entries[..best] {
       not earlier.is_ranked() or entries[best].rowed.size < earlier.rowed.size
     }
+  }
+
+  // The best got home, and is never an edited race.
+  claim if result is some(best) {
+    entries[best].verdict is :home(_)
+      and (entries[best].mode == :practice or not entries[best].was_edited())
   }
 
   fewest = try entries.filter(entry => entry.is_ranked()).map(entry => entry.rowed.size).min()
