@@ -136,3 +136,21 @@ test "the loudest crew doesn't clip, at any usual rate, and a pause dies away to
   _ = synth.exchange(Orders { ..orders, is_playing: false }, 0)
   expect energy(listen(edit synth, frames).left[frames / 2..]) == 0.0
 }
+
+fn fingerprint(heard: Recording) -> Int {
+  var print = 0
+  for sample in heard.left + heard.right {
+    print = (print * 31 + (F64(sample) * full_scale).to_int_clamped(-32_767, 32_767)).floor_mod(
+      1_000_000_007
+    )
+  }
+
+  print
+}
+
+// Both sides row each kind of stroke on each note. The numbers were taken before there were voices.
+test "the usual sound hasn't changed" {
+  plan = Rhythm("dPS", "PSd")
+  expect [record(plan, 20_000), record_race(plan, 20_000)].map(fingerprint)
+    == [683_845_052, 189_395_686]
+}
