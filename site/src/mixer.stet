@@ -3,26 +3,35 @@
 import ./pulse { Rate }
 import ./rhythm { Rhythm, Seat, Side, Stroke }
 import ./sequencer { Beat, Thump, beat_at }
-import ./timbres
+import ./timbres { Voice }
+import ./voices { Voices, is_high }
+import ./waves { as_loud_as }
 
 // Samples are whole numbers, so that adding them up is exact.
 pub const full_scale = 32_767.0
 
 type Clip = List<i16>
-type Scale = List<Clip> where it.size == timbres.scale.size
+type Note { usual: Clip, high: Clip }
+type Scale = List<Note> where it.size == timbres.scale.size
 
-// Every sound, made once. A stroke has a clip for each note of the scale.
+// Every sound, made once. A stroke has a clip for each note of the scale, in each voice, since
+// making a voice only when it's chosen would hold up the beat.
 pub type Kit { dips: Scale, pulls: Scale, shouts: Scale, light: Clip, heavy: Clip }
 
 pub fn Kit.new(rate: Rate) -> Kit {
   notes = timbres.scale.size
   Kit {
-    dips: List.filled_by(notes, note => clip_of(timbres.dip(rate, note))),
-    pulls: List.filled_by(notes, note => clip_of(timbres.pull(rate, note))),
-    shouts: List.filled_by(notes, note => clip_of(timbres.shout(rate, note))),
+    dips: List.filled_by(notes, note => Note(voice => timbres.dip(rate, note, voice))),
+    pulls: List.filled_by(notes, note => Note(voice => timbres.pull(rate, note, voice))),
+    shouts: List.filled_by(notes, note => Note(voice => timbres.shout(rate, note, voice))),
     light: clip_of(timbres.thump(rate, 98.0, 0.3)),
     heavy: clip_of(timbres.thump(rate, 73.4, 0.48)),
   }
+}
+
+fn Note.new(recipe: fn(Voice) -> List<F64>) -> Note {
+  usual = recipe(:usual)
+  Note { usual: clip_of(usual), high: clip_of(as_loud_as(recipe(:high), usual)) }
 }
 
 fn clip_of(samples: [F64]) -> Clip {
@@ -32,13 +41,17 @@ fn clip_of(samples: [F64]) -> Clip {
 // A clip is silent once it has ended.
 fn sample_of(clip: [i16], age: Int) -> i16 { clip.get(age) else 0 }
 
-fn Kit.stroke(self, stroke: Stroke, seat: Seat, age: Int) -> i16 {
-  note = seat % timbres.scale.size
-  match stroke {
+fn Note.sample(self, is_raised: Bool, age: Int) -> i16 {
+  if is_raised { sample_of(@high, age) } else { sample_of(@usual, age) }
+}
+
+fn Kit.stroke(self, struck: Struck, side: Side, age: Int) -> i16 {
+  (note, is_raised) = (struck.beat.seat % timbres.scale.size, is_high(struck.voices, side))
+  match struck.beat.pair.stroke(side) {
     :rest => 0
-    :dip => sample_of(@dips[note], age)
-    :pull => sample_of(@pulls[note], age)
-    :shout => sample_of(@shouts[note], age)
+    :dip => @dips[note].sample(is_raised, age)
+    :pull => @pulls[note].sample(is_raised, age)
+    :shout => @shouts[note].sample(is_raised, age)
   }
 }
 
@@ -50,21 +63,21 @@ fn Kit.thump(self, thump: Thump, age: Int) -> i16 {
   }
 }
 
-// A beat that was struck on this frame.
-pub data Struck { beat: Beat, frame: Size }
+// A beat that was struck on this frame. It keeps the voices that it began with.
+pub data Struck { beat: Beat, frame: Size, voices: Voices = :alike }
 
 pub spec fn Struck.swapped(self) -> Struck {
-  Struck { ..self, beat: Beat { ..@beat, pair: @beat.pair.swapped() } }
+  Struck { ..self, beat: Beat { ..@beat, pair: @beat.pair.swapped() }, voices: @voices.swapped() }
 }
 
 // The far side is quieter, and comes this many frames late, as it would round a head.
 const far_delay = 24
 
 fn Kit.hear(self, struck: Struck, ear: Side, now: Size) -> Int {
-  (beat, age) = (struck.beat, Int(now) - struck.frame)
-  near = @stroke(beat.pair.stroke(ear), beat.seat, age)
-  far = @stroke(beat.pair.stroke(ear.other()), beat.seat, age - far_delay)
-  Int(near) + far / 7 + @thump(beat.thump, age)
+  age = Int(now) - struck.frame
+  near = @stroke(struck, ear, age)
+  far = @stroke(struck, ear.other(), age - far_delay)
+  Int(near) + far / 7 + @thump(struck.beat.thump, age)
 }
 
 pub fn Kit.level(self, ringing: [Struck], ear: Side, now: Size) -> Int {

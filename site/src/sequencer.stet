@@ -3,11 +3,13 @@
 import ./breath { Mode }
 import ./pulse { Pace, Pulse, Rate }
 import ./rhythm { Pair, Rhythm, Seat }
+import ./voices { Voices }
 
 // All that the page can ask for. To go back to the start line, it adds one to `restarts`.
 pub data Orders {
   rhythm: Rhythm,
   mode: Mode = :practice,
+  voices: Voices = :alike,
   pace: Pace,
   is_playing: Bool,
   restarts: Int = 0,

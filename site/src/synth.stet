@@ -54,6 +54,7 @@ fn Synth.advance(edit self) {
   } else {
     @ringing.last() is some(struck)
       and struck.frame == @now
+      and struck.voices == orders.voices
       and @sequencer.events() == waiting + [Event.beat(struck.beat, orders.rhythm, orders.mode)]
   }
 
@@ -64,7 +65,7 @@ fn Synth.advance(edit self) {
 fn Synth.strike(edit self, beat: Beat) {
   oldest = Int(@now) - @sequencer.pulse.rate * timbres.milliseconds / 1000
   @ringing.retain(struck => struck.frame >= oldest)
-  @ringing.push(Struck { beat, frame: @now })
+  @ringing.push(Struck { beat, frame: @now, voices: @sequencer.orders.voices })
 }
 
 // The curve rounds off a pile of loud strokes, which would otherwise clip.

@@ -1,4 +1,5 @@
 import ./rhythm { Rhythm, Stroke }
+import ./voices { Voices }
 
 // At this rate and the pace below, a step is 1,000 frames.
 const rate = 8000
@@ -16,13 +17,13 @@ fn listen(edit synth: Synth, frames: Size) -> Recording {
   }
 }
 
-fn record(plan: Rhythm, frames: Size) -> Recording {
-  var synth = Synth(playing(plan), rate)
+fn record(plan: Rhythm, frames: Size, voices: Voices = :alike) -> Recording {
+  var synth = Synth(Orders { ..playing(plan), voices }, rate)
   listen(edit synth, frames)
 }
 
-fn record_race(plan: Rhythm, frames: Size) -> Recording {
-  var synth = Synth(Orders { ..playing(plan), mode: :race }, rate)
+fn record_race(plan: Rhythm, frames: Size, voices: Voices = :alike) -> Recording {
+  var synth = Synth(Orders { ..playing(plan), mode: :race, voices }, rate)
   listen(edit synth, frames)
 }
 
@@ -56,14 +57,17 @@ test "a resting crew leaves just the thump, in the middle" {
 
 test "swapping the sides swaps the ears, sample for sample" {
   plan = Rhythm("P.dS..dP.SSd", ".SPd.P..dd.S", meter: each(:fours, :threes))
-  (plain, swapped) = (record(plan, 50_000), record(plan.swapped(), 50_000))
+  voices = each(Voices.alike, Voices.left_high)
+  plain = record(plan, 50_000, voices: voices)
+  swapped = record(plan.swapped(), 50_000, voices: voices.swapped())
   expect plain.left != plain.right
   expect swapped == Recording { left: plain.right, right: plain.left }
 }
 
 test "in a race, a crew that never rests sounds like three pulls and 45 dips in every loop" {
-  winded = "PPP" + "d".repeat(45)
-  expect record_race(Rhythm("P", "P"), 54_000) == record(Rhythm(winded, winded), 54_000)
+  (winded, voices) = ("PPP" + "d".repeat(45), each(Voices.alike, Voices.left_high))
+  expect record_race(Rhythm("P", "P"), 54_000, voices: voices)
+    == record(Rhythm(winded, winded), 54_000, voices: voices)
 }
 
 test "in a race too, swapping the sides swaps the ears" {
@@ -86,10 +90,15 @@ test "editing seats that the pulse isn't on changes nothing that's heard" {
 }
 
 test "each kind of stroke has a sound of its own, from every seat" {
-  kit = Kit(rate)
+  (kit, voices) = (Kit(rate), each(Voices.alike, Voices.left_high))
   for seat in 0..rhythm.seat_count {
     sounds = Stroke.all.map(left => {
-      struck = Struck { beat: Beat { seat, pair: rhythm.Pair { left }, thump: :silent }, frame: 0 }
+      struck = Struck {
+        beat: Beat { seat, pair: rhythm.Pair { left }, thump: :silent },
+        frame: 0,
+        voices,
+      }
+
       List.filled_by(400, now => kit.level([struck], :left, now))
     })
 
@@ -127,7 +136,8 @@ test "what's heard is just the beats that are reported, however the blocks and t
 }
 
 test "the loudest crew doesn't clip, at any usual rate, and a pause dies away to silence" {
-  orders = Orders { rhythm: Rhythm("SP", "PS"), pace: 600, is_playing: true }
+  voices = each(Voices.alike, Voices.left_high)
+  orders = Orders { rhythm: Rhythm("SP", "PS"), voices, pace: 600, is_playing: true }
   frames = each(16_000, 44_100, 48_000, 96_000)
   var synth = Synth(orders, frames)
   heard = listen(edit synth, frames)
@@ -149,8 +159,57 @@ fn fingerprint(heard: Recording) -> Int {
 }
 
 // Both sides row each kind of stroke on each note. The numbers were taken before there were voices.
-test "the usual sound hasn't changed" {
+test "with Voices alike, the sound hasn't changed" {
   plan = Rhythm("dPS", "PSd")
   expect [record(plan, 20_000), record_race(plan, 20_000)].map(fingerprint)
     == [683_845_052, 189_395_686]
+}
+
+test "a high side changes its own strokes, in both ears, and nothing else" {
+  plan = Rhythm("dPS.", ".")
+  (alike, high) = (record(plan, 20_000), record(plan, 20_000, voices: :left_high))
+  expect record(plan, 20_000, voices: :right_high) == alike
+  expect high.left != alike.left and high.right != alike.right
+  expect record(Rhythm(".", "."), 20_000, voices: each(:left_high, :right_high))
+    == record(Rhythm(".", "."), 20_000)
+}
+
+// How unlike two recordings are on one speaker, as a share of the first one's energy.
+fn difference_in_mono(first: Recording, second: Recording) -> F64 {
+  mono = List.filled_by(first.left.size, i => first.left[i] + first.right[i])
+  energy(List.filled_by(mono.size, i => mono[i] - second.left[i] - second.right[i])) / energy(mono)
+}
+
+test "on one speaker, a high answer no longer sounds like one side rowing alone" {
+  (answered, alone) = (Rhythm("P...", "..P."), record(Rhythm("P.P.", "."), 20_000))
+  high = record(answered, 20_000, voices: :right_high)
+  expect difference_in_mono(alone, record(answered, 20_000)) < 0.001
+  expect difference_in_mono(alone, high) > 0.1
+  for seat in [3, 7, 11] {
+    (from, to) = ((seat - 1) * 1000, seat * 1000)
+    expect energy(high.right[from..to]) > 4.0 * energy(high.left[from..to])
+  }
+}
+
+// The model gives each beat the voices that were chosen as it began, and plays it to its end.
+test "a change of voices is heard from the next stroke on, and leaves the ringing ones alone" {
+  (plan, frames) = (Rhythm("PSd", "SdP"), each(77, 1000, 1001, 2500))
+  var synth = Synth(playing(plan), rate), heard = List<F32>(), began = List<Struck>()
+  for block in 0..10_000 / frames {
+    voices = Voices.all[block % 3]
+    _ = synth.exchange(Orders { ..playing(plan), voices }, 0)
+    heard.extend(listen(edit synth, frames).right)
+    for seat in began.size..heard.size.ceil_div(1000) {
+      began.push(Struck {
+        beat: sequencer.beat_at(plan, :practice, seat),
+        frame: seat * 1000,
+        voices,
+      })
+    }
+  }
+
+  for now, sample in heard {
+    level = F64(synth.kit.level(began, :right, now)) / full_scale
+    expect (F64(sample) - level / (1.0 + level * level).sqrt()).abs() < 0.000001
+  }
 }

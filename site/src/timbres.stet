@@ -8,22 +8,29 @@ pub const milliseconds = 450
 // The seats take these five notes in turn, so that a rhythm comes out with a little tune in it.
 pub const scale: [F64] = [1.0, 1.5, 1.2, 1.8, 4.0 / 3.0]
 
+// A stroke's note is multiplied by its voice's `lift`. Its water and its vowel are the same in
+// either voice, so they still say which stroke it is.
+pub table Voice | lift: F64 {
+  usual         | 1.0
+  high          | 2.0
+}
+
 // The tip of a paddle: a bright tick of spray, and one clear drop.
-pub fn dip(rate: Int, note: Size) -> List<F64> {
+pub fn dip(rate: Int, note: Size, voice: Voice) -> List<F64> {
   var wave = Wave(rate, milliseconds), dice = random.new(u64(note))
   spray(edit wave, edit dice, from: 4200.0, to: 2400.0, attack: 0.003, decay: 0.035)
-  wave.ring(0.004, 587.0 * scale[note], 0.03, 0.35, rise: 0.12)
+  wave.ring(0.004, 587.0 * scale[note] * voice.lift, 0.03, 0.35, rise: 0.12)
   droplets(edit wave, edit dice, count: 5, within: 0.14)
   wave.finished(0.3)
 }
 
 // The whole blade: a low gulp, a long wash, and the water that falls back after it.
-pub fn pull(rate: Int, note: Size) -> List<F64> {
+pub fn pull(rate: Int, note: Size, voice: Voice) -> List<F64> {
   var wave = Wave(rate, milliseconds), dice = random.new(u64(note) + 10)
   spray(edit wave, edit dice, from: 3000.0, to: 1800.0, attack: 0.002, decay: 0.02)
   spray(edit wave, edit dice, from: 1700.0, to: 450.0, attack: 0.03, decay: 0.1)
-  wave.ring(0.003, 147.0 * scale[note], 0.065, 0.4, rise: 0.16)
-  wave.ring(0.02, 294.0 * scale[note], 0.04, 0.18, rise: 0.2)
+  wave.ring(0.003, 147.0 * scale[note] * voice.lift, 0.065, 0.4, rise: 0.16)
+  wave.ring(0.02, 294.0 * scale[note] * voice.lift, 0.04, 0.18, rise: 0.2)
   droplets(edit wave, edit dice, count: 16, within: 0.3)
   wave.finished(0.55)
 }
@@ -53,12 +60,12 @@ const calls = [
   (Vowel { low: 820.0, high: 1250.0 }, Vowel { low: 450.0, high: 2050.0 }),
 ]
 
-// Three voices that don't quite agree, over the sweep of a paddle.
-pub fn shout(rate: Int, note: Size) -> List<F64> {
+// Three throats that don't quite agree, over the sweep of a paddle.
+pub fn shout(rate: Int, note: Size, voice: Voice) -> List<F64> {
   var wave = Wave(rate, milliseconds), dice = random.new(u64(note) + 20)
   pitch = if note % 2 == 0 { 220.0 } else { 196.0 }
   for (start, tuning) in [(0.0, 1.0), (0.008, 1.02), (0.014, 0.748)] {
-    voice(edit wave, edit dice, start, pitch * tuning, calls[note % calls.size])
+    throat(edit wave, edit dice, start, pitch * tuning * voice.lift, calls[note % calls.size])
   }
 
   spray(edit wave, edit dice, from: 2200.0, to: 1200.0, attack: 0.008, decay: 0.025)
@@ -66,7 +73,7 @@ pub fn shout(rate: Int, note: Size) -> List<F64> {
 }
 
 // A buzz that starts as breath, leaps up to its pitch and sags, shaped by the mouth's resonances.
-fn voice(edit wave: Wave, edit dice: random.Rng, start: F64, pitch: F64, call: (Vowel, Vowel)) {
+fn throat(edit wave: Wave, edit dice: random.Rng, start: F64, pitch: F64, call: (Vowel, Vowel)) {
   (rate, (first, last)) = (wave.rate, call)
   var low = Band(rate), high = Band(rate), edge = Band(rate), phase = 0.0
   wave.add(start, 0.36, time => {
@@ -94,3 +101,4 @@ pub fn thump(rate: Int, pitch: F64, peak: F64) -> List<F64> {
 
   wave.finished(peak)
 }
+

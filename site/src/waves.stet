@@ -35,6 +35,12 @@ pub fn Wave.finished(self, peak: F64) -> List<F64> {
   })
 }
 
+// Scales a sound to have as much energy as another. Two with the same peak can be 3 dB apart.
+pub fn as_loud_as(samples: [F64], other: [F64]) -> List<F64> {
+  gain = (other.sum(sample => sample * sample) / samples.sum(sample => sample * sample)).sqrt()
+  samples.map(sample => sample * gain)
+}
+
 pub fn envelope(time: F64, attack: F64, decay: F64) -> F64 {
   if time < attack { time / attack } else { ((attack - time) / decay).exp() }
 }

@@ -11,7 +11,7 @@ spec fn Synth.mirrors(self, other: Synth) -> Bool {
 }
 
 spec fn are_swapped(twin: Orders, plain: Orders) -> Bool {
-  twin == Orders { ..plain, rhythm: plain.rhythm.swapped() }
+  twin == Orders { ..plain, rhythm: plain.rhythm.swapped(), voices: plain.voices.swapped() }
 }
 
 // Nothing calls these three. Together they prove that two synths with swapped orders mirror each
