@@ -3,9 +3,9 @@
 import ./pulse { Rate }
 import ./rhythm { Rhythm, Seat, Side, Stroke }
 import ./sequencer { Beat, Thump, beat_at }
-import ./timbres { Voice }
+import ./timbres
 import ./voices { Voices, is_high }
-import ./waves { as_loud_as }
+import ./waves { Wave }
 
 // Samples are whole numbers, so that adding them up is exact.
 pub const full_scale = 32_767.0
@@ -21,17 +21,16 @@ pub type Kit { dips: Scale, pulls: Scale, shouts: Scale, light: Clip, heavy: Cli
 pub fn Kit.new(rate: Rate) -> Kit {
   notes = timbres.scale.size
   Kit {
-    dips: List.filled_by(notes, note => Note(voice => timbres.dip(rate, note, voice))),
-    pulls: List.filled_by(notes, note => Note(voice => timbres.pull(rate, note, voice))),
-    shouts: List.filled_by(notes, note => Note(voice => timbres.shout(rate, note, voice))),
-    light: clip_of(timbres.thump(rate, 98.0, 0.3)),
-    heavy: clip_of(timbres.thump(rate, 73.4, 0.48)),
+    dips: List.filled_by(notes, note => Note(timbres.dip(rate, note))),
+    pulls: List.filled_by(notes, note => Note(timbres.pull(rate, note))),
+    shouts: List.filled_by(notes, note => Note(timbres.shout(rate, note))),
+    light: clip_of(timbres.thump(rate, 98.0, 0.3).usual),
+    heavy: clip_of(timbres.thump(rate, 73.4, 0.48).usual),
   }
 }
 
-fn Note.new(recipe: fn(Voice) -> List<F64>) -> Note {
-  usual = recipe(:usual)
-  Note { usual: clip_of(usual), high: clip_of(as_loud_as(recipe(:high), usual)) }
+fn Note.new(wave: Wave) -> Note {
+  Note { usual: clip_of(wave.usual), high: clip_of(wave.high) }
 }
 
 fn clip_of(samples: [F64]) -> Clip {

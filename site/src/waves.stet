@@ -2,43 +2,55 @@
 import math { pi, tau }
 import random
 
-// A sound that's being built up in layers.
-pub data Wave { rate: F64, samples: List<F64> }
+// A sound that's being built up in layers. The first Row waits for every sound, so its usual voice
+// and its high one are made together, and share all the work that they can.
+pub data Wave { rate: F64, usual: List<F64>, high: List<F64> }
 
 pub fn Wave.new(rate: Int, milliseconds: Int) -> Wave {
-  Wave { rate: F64(rate), samples: List.filled(rate * milliseconds / 1000, 0.0) }
+  silence = List.filled(rate * milliseconds / 1000, 0.0)
+  Wave { rate: F64(rate), usual: silence, high: silence }
 }
 
-// Adds a layer that lasts for `seconds`. It's given the time since its own start.
-pub fn Wave.add(edit self, start: F64, seconds: F64, layer: fn(F64) -> F64) {
-  first = (start * @rate).to_int_clamped(0, @samples.size)
-  end = ((start + seconds) * @rate).to_int_clamped(0, @samples.size)
+// Adds a layer that lasts for `seconds`. It's given the time since its own start, and returns a
+// sample for the usual voice and one for the high.
+pub fn Wave.add(edit self, start: F64, seconds: F64, layer: fn(F64) -> (F64, F64)) {
+  first = (start * @rate).to_int_clamped(0, @usual.size)
+  end = ((start + seconds) * @rate).to_int_clamped(0, @usual.size)
   rate = @rate
-  for i in first..end { @samples[i] += layer(F64(i - first) / rate) }
+  for i in first..end {
+    (usual, high) = layer(F64(i - first) / rate)
+    @usual[i] += usual
+    @high[i] += high
+  }
 }
 
 // A tone that dies away over `decay` seconds, while its pitch goes up by the fraction `rise`. With
-// no rise it's struck wood, and with one it's a bubble.
-pub fn Wave.ring(edit self, start: F64, pitch: F64, decay: F64, gain: F64, rise: F64 = 0.0) {
+// no rise it's struck wood, and with one it's a bubble. A note is an octave up in the high voice.
+pub fn Wave.ring(edit self, start: F64, pitch: F64, decay: F64, gain: F64, rise: F64 = 0.0, is_note: Bool = false) {
   @add(start, decay * 7.0, time => {
     phase = tau * pitch * time * (1.0 + rise * time / decay / 2.0)
-    gain * envelope(time, 0.001, decay) * phase.sin()
+    level = gain * envelope(time, 0.001, decay)
+    usual = level * phase.sin()
+    (usual, if is_note { level * (2.0 * phase).sin() } else { usual })
   })
 }
 
 // Scales the sound so that its loudest sample is `peak`, and fades its end so that it can't click.
-pub fn Wave.finished(self, peak: F64) -> List<F64> {
-  loudest = @samples.map(sample => sample.abs()).max() else 1.0
-  List.filled_by(@samples.size, i => {
-    fade = min(F64(@samples.size - 1 - i) / (0.03 * @rate), 1.0)
-    @samples[i] * fade * peak / loudest
-  })
-}
+// The high voice gets the same energy, since at the same peak it could be 3 dB louder.
+pub fn Wave.finish(edit self, peak: F64) {
+  var loudest = 0.0, usual_energy = 0.0, high_energy = 0.0
+  for i, sample in @usual {
+    loudest = max(loudest, sample.abs())
+    usual_energy += sample * sample
+    high_energy += @high[i] * @high[i]
+  }
 
-// Scales a sound to have as much energy as another. Two with the same peak can be 3 dB apart.
-pub fn as_loud_as(samples: [F64], other: [F64]) -> List<F64> {
-  gain = (other.sum(sample => sample * sample) / samples.sum(sample => sample * sample)).sqrt()
-  samples.map(sample => sample * gain)
+  balance = (usual_energy / high_energy).sqrt()
+  for i in 0..@usual.size {
+    fade = min(F64(@usual.size - 1 - i) / (0.03 * @rate), 1.0)
+    @usual[i] = @usual[i] * fade * peak / loudest
+    @high[i] = @high[i] * balance * fade * peak / loudest
+  }
 }
 
 pub fn envelope(time: F64, attack: F64, decay: F64) -> F64 {
@@ -53,12 +65,18 @@ pub fn slide(from: F64, to: F64, progress: F64) -> F64 {
 pub fn noise(edit dice: random.Rng) -> F64 { dice.float() * 2.0 - 1.0 }
 
 // A state-variable band-pass filter, in the form that stays stable while its pitch is swept.
-pub type Band { rate: F64, band: F64 = 0.0, low: F64 = 0.0 }
+// Working out `step` is slow, so it's kept for as long as the pitch holds.
+pub type Band { rate: F64, band: F64 = 0.0, low: F64 = 0.0, pitch: F64 = 0.0, step: F64 = 0.0 }
 
 pub fn Band.new(rate: F64) -> Band { Band { rate } }
 
 pub fn Band.pass(edit self, input: F64, pitch: F64, sharpness: F64) -> F64 {
-  step = (pi * min(pitch / @rate, 0.45)).tan()
+  if pitch != @pitch {
+    @pitch = pitch
+    @step = (pi * min(pitch / @rate, 0.45)).tan()
+  }
+
+  step = @step
   band = (@band + step * (input - @low)) / (1.0 + step * (step + 1.0 / sharpness))
   @low += 2.0 * step * band
   @band = 2.0 * band - @band
