@@ -99,3 +99,30 @@ test "the boat and the chart fit a middling window, where the tools take two row
     expect is_above_the_fold(tab, ".rower, .chart, .chart button", height)
   }
 }
+
+test "on a phone, the choice of voices and the high side's caption can be read" {
+  set_time_limit(120s)
+  tab = open_blank_tab()
+  tab.add_touch_screen()
+  tab.visit("/")
+  for width in [340, 390, 430, 667] {
+    tab.resize(width, 800)
+    for title in ["Left side high", "Right side high"] {
+      tab.type("Voices", title)
+      (words, berth) = (tab.bounding_box(css(".caption strong")), tab.bounding_box(css(".berth")))
+      expect tab.is_visible("high voice") and words.width > words.height
+      expect berth.x <= words.x <= berth.x + berth.width - words.width
+      expect (words.x < berth.x + berth.width / 2.0) == (title == "Left side high")
+      expect tab.bounding_box("Voices").width > 130.0
+        and not tab.overflows_horizontally(css("html"))
+    }
+  }
+}
+
+test "the tools keep to one row in a wide window" {
+  tab = open_tab("/")
+  for width in [1200, 1280, 1351, 1366] {
+    tab.resize(width, 650)
+    expect tab.bounding_box(css(".toolbar")).height < 1.5 * tab.bounding_box("Voices").height
+  }
+}

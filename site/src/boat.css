@@ -45,9 +45,15 @@
   line-height: 1.05;
   color: var(--pencil);
 }
+.caption strong { font-weight: normal; color: var(--ink) }
 .caption.right { top: 1% }
 .caption.left { bottom: 1% }
 .caption.breath { left: 89.8%; font-size: 0.8rem; line-height: 0.8 }
+
+/* On a smaller boat, a third line would run onto the prow. */
+@media (max-width: 1300px) {
+  .caption.high { margin-block: -0.55em; font-size: 0.8rem }
+}
 
 /* The pulse is a stripe of highlighter, which comes at once and fades behind itself. */
 .bench { border-radius: 10px; transition: background-color 350ms }

@@ -6,6 +6,7 @@ import ./rhythm { Pair, Rower, Seat, Side, Stroke, seat_count }
 import ./rower { Figure }
 import ./score
 import ./sequencer { thump_at }
+import ./voices { is_high }
 import ./wash { Wash }
 import ./woodwork { Woodwork }
 
@@ -22,8 +23,12 @@ view Vessel() {
   <div class="boat" style.rotate="{@yaw}deg" style.transition-duration="{player.glide_ms}ms">
     <Wash/>
     <Woodwork/>
-    <p class="caption right">"right side," <br/> "right ear"</p>
-    <p class="caption left">"left side," <br/> "left ear"</p>
+    for side in [Side.right, Side.left] {
+      <p class="caption {side.name}" class.high={is_high(score.voices, side)}>
+        "{side.name} side," <br/> "{side.name} ear"
+        if is_high(score.voices, side) { "," <br/> <strong>"high voice"</strong> }
+      </p>
+    }
     if player.mode == :race {
       for side in Side.all {
         <p class="caption breath {side.name}" aria-hidden="true">"breath"</p>

@@ -63,6 +63,9 @@ pub view Help() {
         "On the boat, the arrow keys move between rowers, and Enter clicks one. Type D, P, S or a full stop to write a dip, a pull, a shout or a rest."
       </p>
       <p>
+        "On one speaker, such as a phone's, the two sides sound the same. Choose Left side high or Right side high to hear that side an octave up, and so tell which is rowing. It changes only the sound, and Swap sides takes it across with the strokes."
+      </p>
+      <p>
         "If another rhythm takes the place of yours, Undo brings yours back, even on a later visit."
       </p>
       <p>

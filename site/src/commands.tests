@@ -85,7 +85,7 @@ test "every shortcut works wherever Tab takes the focus" {
 }
 
 test "Space, Enter and the arrows belong to a drop-down" {
-  (label, next) = each(("Repeat edits", "24"), ("Thump", "threes"))
+  (label, next) = each(("Repeat edits", "24"), ("Thump", "threes"), ("Voices", "left_high"))
   tab = open_page()
   tab.press_in(label, "down")
   expect tab.value(label) == next
@@ -97,6 +97,25 @@ test "the help explains breath" {
   tab = open_page()
   tab.press("?")
   expect tab.has_text(role(:dialog), "A pull costs 3 and a shout 2")
+}
+
+test "the help says what a high side is for" {
+  tab = open_page()
+  tab.press("?")
+  expect tab.has_text(role(:dialog), "an octave up, and so tell which is rowing")
+}
+
+test "the voices can be chosen, swapped and undone by keyboard" {
+  tab = open_page()
+  tab.focus("Thump")
+  tab.press("tab")
+  for (key, voices) in [
+    ("down", "left_high"), ("down", "right_high"), ("x", "left_high"), ("ctrl+z", "right_high"),
+    ("ctrl+z", "left_high"),
+  ] {
+    tab.press(key)
+    expect helpers.voices_on(tab) == voices and tab.is_focused("Voices")
+  }
 }
 
 test "a race can be chosen, and the rival's rhythm taken, by keyboard" {

@@ -95,3 +95,13 @@ pub fn is_above_the_fold(tab: BrowserTab, selector: Str, height: Int) -> Bool {
   boxes = tab.bounding_boxes(css(selector))
   not boxes.is_empty() and boxes.all(box => box.y >= 0.0 and box.y + box.height <= F64(height))
 }
+
+// The choice of voices, which has to agree with the captions on the boat.
+pub fn voices_on(tab: BrowserTab) -> Text {
+  chosen = tab.value("Voices")
+  for side in ["left", "right"] {
+    expect tab.has_text(css(".caption.{side}:not(.breath)"), "high voice") == (chosen == "{side}_high")
+  }
+
+  chosen
+}

@@ -82,3 +82,28 @@ test "a race that's edited on the way has no win, best or cup, and the untouched
   tab.reload()
   expect lines(tab) == ["2 home best won by 5 60 Load", "1 home edited on the way 59 Load"]
 }
+
+test "a change of voices on the way isn't an edit, and doesn't make a repeat into a new race" {
+  set_time_limit(120s)
+  tab = open_page(address: "/#race/reach/threes/P.S/PS./480")
+  row_for(tab, 20)
+  tab.type("Voices", "Right side high")
+  wait(step * 34)
+  expect stamp(tab) == "Home in 54 won by 11" and not tab.is_visible(css(".strayed"))
+  expect lines(tab) == ["1 home best won by 11 54 Load"] and tab.count(css(".cup")) == 1
+
+  call_off(tab)
+  tab.type("Voices", "Voices alike")
+  row_for(tab, 54)
+  expect stamp(tab) == "Home in 54 won by 11" and lines(tab) == ["1 home best won by 11 54 Load"]
+}
+
+test "a winded crew with a high side loses by just as much" {
+  set_time_limit(120s)
+  tab = open_page(address: "/#race/reach/fours/P/P/480")
+  breath = tab.texts(css(".gauge"))
+  tab.type("Voices", "Left side high")
+  row_for(tab, 77)
+  expect stamp(tab) == "Home in 77 lost by 12"
+  expect breath.size == 96 and tab.texts(css(".gauge")) == breath
+}

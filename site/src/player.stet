@@ -58,6 +58,7 @@ var has_begun = false
 live orders = Orders {
   rhythm: score.plan,
   mode: @mode,
+  voices: score.voices,
   pace: @pace,
   is_playing: @is_playing,
   restarts: @restarts,

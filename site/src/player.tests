@@ -81,6 +81,7 @@ test "the beat stays steady through every tool and shortcut" {
   }
 
   keeps_the_beat(tab, () => tab.type("Thump", "Thump in fours"))
+  keeps_the_beat(tab, () => tab.type("Voices", "Left side high"))
   keeps_the_beat(tab, () => tab.type("Pace", "492"))
 
   tab.press_in(rower_at("left", 1), "r")

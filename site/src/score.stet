@@ -1,11 +1,18 @@
-// The rhythm that's being written, and every way to change it.
+// The rhythm that's being written, the voices that it's heard in, and every way to change them.
 import extra/undo
 import ./inventions
 import ./rhythm { Meter, Rhythm, Rower, Seat, Spacing, Stroke, seat_count }
 import ./spares
+import ./voices { Voices }
 
 pub var plan = inventions.first_light
-pub var history = undo.History<Rhythm>.new()
+pub var voices = Voices.alike
+
+// What Undo brings back.
+pub data Draft { plan: Rhythm, voices: Voices }
+
+pub var history = undo.History<Draft>.new()
+live draft = Draft { plan: @plan, voices: @voices }
 
 // With no brush, a click takes a rower on to the next stroke.
 pub var brush: Stroke? = none
@@ -22,7 +29,7 @@ pub fn set_spacing(chosen: Spacing) { @spacing = chosen }
 // Takes up the rhythm from an earlier visit. Undo goes back from there through the spares.
 pub fn resume(take last: Rhythm) {
   for spare in spares.all {
-    if spare != last { @history.record(spare) }
+    if spare != last { @history.record(Draft { plan: spare, voices: @voices }) }
   }
 
   @plan = last
@@ -34,12 +41,19 @@ pub fn switch_to(take next: Rhythm) {
   write(next)
 }
 
-// Changes the rhythm, as a step that can be undone.
-fn write(take next: Rhythm) {
+fn write(take next: Rhythm) { change(Draft { plan: next, voices: @voices }) }
+
+// Makes a change as one step that can be undone.
+fn change(take next: Draft) {
   @drag = none
-  if next == @plan { return }
-  @history.record(@plan)
-  @plan = next
+  if next == @draft { return }
+  @history.record(@draft)
+  take_up(next)
+}
+
+fn take_up(take next: Draft) {
+  @voices = next.voices
+  if next.plan != @plan { @plan = next.plan }
 }
 
 pub fn give(rower: Rower, stroke: Stroke) {
@@ -80,7 +94,12 @@ task end_drags {
   }
 }
 
-pub fn swap_sides() { write(@plan.swapped()) }
+// The high voice crosses with its strokes, or the swap wouldn't mirror the sound.
+pub fn swap_sides() {
+  change(Draft { plan: @plan.swapped(), voices: @voices.swapped() })
+}
+
+pub fn set_voices(chosen: Voices) { change(Draft { plan: @plan, voices: chosen }) }
 pub fn shift_to_bow() { write(@plan.shifted(seat_count - 1)) }
 pub fn shift_to_stern() { write(@plan.shifted(1)) }
 pub fn clear() { switch_to(@plan.cleared()) }
@@ -89,13 +108,17 @@ pub fn set_meter(meter: Meter) { write(Rhythm { ..@plan, meter }) }
 pub fn undo_edit() {
   @drag = none
   undone = @plan
-  @history.undo(edit @plan)
+  var earlier = @draft
+  @history.undo(edit earlier)
+  take_up(earlier)
 
   // Going back to a spare leaves a whole rhythm behind, and not just an edit.
-  if spares.all.has(@plan) { spares.keep(undone) }
+  if @plan != undone and spares.all.has(@plan) { spares.keep(undone) }
 }
 
 pub fn redo_edit() {
   @drag = none
-  @history.redo(edit @plan)
+  var later = @draft
+  @history.redo(edit later)
+  take_up(later)
 }

@@ -80,7 +80,11 @@ fn voice(edit wave: Wave, edit dice: random.Rng, start: F64, pitch: F64, call: (
     (air, buzz) = (noise(edit dice), min(time / 0.03, 0.85))
 
     closing = (time - 0.07) / 0.13
-    vowel = Vowel { low: slide(first.low, last.low, closing), high: slide(first.high, last.high, closing) }
+    vowel = Vowel {
+      low: slide(first.low, last.low, closing),
+      high: slide(first.high, last.high, closing),
+    }
+
     level = min(time / 0.015, 1.0) * min(((0.15 - time) / 0.035).exp(), 1.0)
     (usual.sing(speed, air, buzz, vowel) * level, high.sing(2.0 * speed, air, buzz, vowel) * level)
   })
@@ -88,14 +92,18 @@ fn voice(edit wave: Wave, edit dice: random.Rng, start: F64, pitch: F64, call: (
 
 type Throat { low: Band, high: Band, edge: Band, phase: F64 = 0.0 }
 
-fn Throat.new(rate: F64) -> Throat { Throat { low: Band(rate), high: Band(rate), edge: Band(rate) } }
+fn Throat.new(rate: F64) -> Throat {
+  Throat { low: Band(rate), high: Band(rate), edge: Band(rate) }
+}
 
 // The next sample. `speed` is in cycles a sample, and `buzz` is the share of it that isn't air.
 fn Throat.sing(edit self, speed: F64, air: F64, buzz: F64, vowel: Vowel) -> F64 {
   @phase += speed
   if @phase >= 1.0 { @phase -= 1.0 }
   breath = slide(air, 1.0 - 2.0 * @phase, buzz)
-  @low.pass(breath, vowel.low, 5.0) - 1.1 * @high.pass(breath, vowel.high, 8.0) + 0.6 * @edge.pass(breath, 2750.0, 10.0)
+  @low.pass(breath, vowel.low, 5.0)
+    - 1.1 * @high.pass(breath, vowel.high, 8.0)
+    + 0.6 * @edge.pass(breath, 2750.0, 10.0)
 }
 
 // A pole brought down on a plank, whose overtones aren't in tune, and die sooner as they go up.

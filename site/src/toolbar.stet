@@ -5,11 +5,17 @@ import ./keeping
 import ./rhythm { Meter, Stroke, seat_count }
 import ./rower { Mark }
 import ./score
+import ./voices { Voices }
 
 pub view Toolbar() {
   <div class="toolbar">
     <Brushes/>
     <Counts/>
+    <select aria-label="Voices" value={score.voices} on.change={score.set_voices(value)}>
+      for choice in Voices.all {
+        <option value={choice.name}>{choice.title}</option>
+      }
+    </select>
     <div class="group">
       <button on.click={score.swap_sides()}><Icon name={icons.arrow_up_down}/>"Swap sides"</button>
       <Tool label="Shift to the bow" on.click={score.shift_to_bow()}>

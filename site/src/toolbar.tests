@@ -1,5 +1,6 @@
 import test_tabs { css }
-import ./helpers { marks, open_page, points_of, rower_at }
+import ./helpers { marks, open_page, points_of, rhythm_on, rower_at, voices_on }
+import ./rhythm { Rhythm }
 
 with test_tabs
 
@@ -60,4 +61,43 @@ test "a thump in threes comes more often at the same pace" {
   tab.type("Thump", "Thump in threes")
   expect tab.texts(css(".count"))[..3] == ["1", "4", "7"]
   expect tab.is_visible("160 thumps a minute")
+}
+
+test "a high side says so on the boat, and leaves the course as it is" {
+  tab = open_page(address: "/#{each("", "race/")}lake/fours/P.../..P./480")
+  dots = points_of(tab, ".forecast .judged")
+  expect voices_on(tab) == "alike"
+  for (title, name) in [
+    ("Right side high", "right_high"), ("Left side high", "left_high"), ("Voices alike", "alike"),
+  ] {
+    tab.type("Voices", title)
+    expect voices_on(tab) == name and points_of(tab, ".forecast .judged") == dots
+    expect tab.is_visible("Each loop goes 3.60 lengths and its turns cancel out.")
+  }
+}
+
+test "a change of voices is undone in its turn, apart from the strokes" {
+  tab = open_page()
+  tab.type("Voices", "Left side high")
+  tab.click(rower_at("left", 2))
+  tab.type("Voices", "Right side high")
+  for (tool, voices, left) in [
+    ("Undo", "left_high", "Pd.d"), ("Undo", "left_high", "P..d"), ("Undo", "alike", "P..d"),
+    ("Redo", "left_high", "P..d"), ("Redo", "left_high", "Pd.d"), ("Redo", "right_high", "Pd.d"),
+  ] {
+    tab.click(tool)
+    expect voices_on(tab) == voices and marks(tab, "left", 4) == left
+  }
+}
+
+test "a swap takes the high voice across in the same step, even if the sides row alike" {
+  right = each("..P.", "P...")
+  tab = open_page(address: "/#lake/fours/P.../{right}/480")
+  tab.click("Swap sides")
+  expect voices_on(tab) == "alike"
+  tab.type("Voices", "Right side high")
+  tab.click("Swap sides")
+  expect voices_on(tab) == "left_high" and rhythm_on(tab) == Rhythm("P...", right)
+  tab.click("Undo")
+  expect voices_on(tab) == "right_high" and rhythm_on(tab) == Rhythm(right, "P...")
 }

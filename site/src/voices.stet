@@ -2,15 +2,15 @@
 import ./rhythm { Side }
 
 pub table Voices | title: Str {
-  alike | "Voices alike"
-  left_high | "Left side high"
-  right_high | "Right side high"
+  alike          | "Voices alike"
+  left_high      | "Left side high"
+  right_high     | "Right side high"
 }
 
 pub table is_high(voices: Voices, side: Side) -> Bool {
-  :left_high | :left => true
+  :left_high  | :left  => true
   :right_high | :right => true
-  _ | _ => false
+  _           | _      => false
 }
 
 pub fn Voices.swapped(self) -> Voices {

@@ -26,7 +26,15 @@ pub fn Wave.add(edit self, start: F64, seconds: F64, layer: fn(F64) -> (F64, F64
 
 // A tone that dies away over `decay` seconds, while its pitch goes up by the fraction `rise`. With
 // no rise it's struck wood, and with one it's a bubble. A note is an octave up in the high voice.
-pub fn Wave.ring(edit self, start: F64, pitch: F64, decay: F64, gain: F64, rise: F64 = 0.0, is_note: Bool = false) {
+pub fn Wave.ring(
+  edit self,
+  start: F64,
+  pitch: F64,
+  decay: F64,
+  gain: F64,
+  rise: F64 = 0.0,
+  is_note: Bool = false,
+) {
   @add(start, decay * 7.0, time => {
     phase = tau * pitch * time * (1.0 + rise * time / decay / 2.0)
     level = gain * envelope(time, 0.001, decay)
