@@ -100,7 +100,8 @@ pub fn is_above_the_fold(tab: BrowserTab, selector: Str, height: Int) -> Bool {
 pub fn voices_on(tab: BrowserTab) -> Text {
   chosen = tab.value("Voices")
   for side in ["left", "right"] {
-    expect tab.has_text(css(".caption.{side}:not(.breath)"), "high voice") == (chosen == "{side}_high")
+    expect tab.has_text(css(".caption.{side}:not(.breath)"), "high voice")
+      == (chosen == "{side}_high")
   }
 
   chosen

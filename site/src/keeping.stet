@@ -8,13 +8,20 @@ import ./score
 import ./setup { Setup }
 import ./spares
 
-live current = Setup { water: player.water, plan: score.plan, pace: player.pace, mode: player.mode }
+live current = Setup {
+  water: player.water,
+  plan: score.plan,
+  pace: player.pace,
+  mode: player.mode,
+  voices: score.voices,
+}
+
 live saved = storage.slot<Setup?>("setup", none)
 
 // A tab reads this only as it opens, so that another tab's edits never change what it's playing.
 task keep {
   if @saved.value is some(last) {
-    score.resume(last.plan)
+    score.resume(last.plan, last.voices)
     adopt(last)
   }
 
@@ -54,7 +61,7 @@ action follow_links() {
 }
 
 fn adopt(chosen: Setup) {
-  score.switch_to(chosen.plan)
+  score.switch_with_voices(chosen.plan, chosen.voices)
   player.set_pace(chosen.pace)
   player.choose(chosen.water, chosen.mode)
 }

@@ -1,7 +1,9 @@
 import json
 import random
 import test_tabs { BrowserTab, css, open_blank_tab, open_tab }
-import ./helpers { any_rhythm, link_to, marks, open_page, points_of, rhythm_on, rower_at }
+import ./helpers {
+  any_rhythm, link_to, marks, open_page, points_of, rhythm_on, rower_at, voices_on,
+}
 import ./rhythm { Rhythm }
 
 with test_tabs
@@ -44,6 +46,7 @@ test "what was saved before there were races opens in Practice" {
   tab.store(:local, "setup", `{"water":"eel","pace":300,"plan":` + json.encode(plan) + "}")
   tab.visit("/")
   expect mode_on(tab) == ["Practice"] and rhythm_on(tab) == plan and tab.value("Pace") == "300"
+  expect voices_on(tab) == "alike"
 }
 
 test "a race travels in a link, and an old link opens in Practice" {
@@ -57,6 +60,71 @@ test "a race travels in a link, and an old link opens in Practice" {
   friend.visit("/#bend/fours/P.../P..d/408")
   expect mode_on(friend) == ["Practice"]
   expect mode_on(open_tab("/#bend/fours/P.../P..d/408")) == ["Practice"]
+}
+
+test "the voices outlast Clear, an invention, an old trial, the rival's rhythm and a reload" {
+  tab = open_blank_tab()
+  plan = Rhythm("P", "P")
+  trial = `{"number":1,"rhythm":`
+    + json.encode(plan)
+    + `,"rowed":`
+    + json.encode(plan.repeated(20))
+    + `,"verdict":"open"}`
+  tab.store(:local, "logbook", `{"pages":[["bend",[` + trial + "]]]}")
+  tab.visit("/")
+  expect voices_on(tab) == "alike"
+  tab.type("Voices", "Left side high")
+  for control in [
+    "Clear the boat",
+    "Even Keel",
+    "Race",
+    "Take the rival's rhythm",
+    "Practice",
+    "Load trial 1",
+  ] {
+    tab.click(control)
+    expect voices_on(tab) == "left_high"
+  }
+
+  tab.reload()
+  expect voices_on(tab) == "left_high"
+  tab.type("Voices", "Right side high")
+  tab.click("Undo")
+  expect voices_on(tab) == "left_high" and rhythm_on(tab) == plan
+}
+
+test "the voices travel in a link, and an old link has them alike until it's undone" {
+  tab = open_page(address: "/#lake/fours/P.../..P./480")
+  tab.type("Voices", "Right side high")
+  tab.click("Copy a link")
+  (_, code) = (tab.copied() else "").cut('#')
+  friend = open_tab("/#{code else ""}", browser: "friend")
+  expect voices_on(friend) == "right_high" and rhythm_on(friend) == Rhythm("P...", "..P.")
+
+  friend.visit("/#race/bend/fours/P.../P..d/408")
+  expect voices_on(friend) == "alike" and mode_on(friend) == ["Race"]
+  expect friend.is_visible("This one gets home, in 121 steps: lost by 53.")
+  friend.click("Undo")
+  expect voices_on(friend) == "right_high" and rhythm_on(friend) == Rhythm("P...", "..P.")
+  expect voices_on(open_tab("/#bend/fours/P.../P..d/408")) == "alike"
+}
+
+test "going back to an earlier visit's rhythm leaves the voices as they are" {
+  tab = open_page()
+  for control in [rower_at("left", 2), "Clear the boat"] { tab.click(control) }
+  tab.type("Voices", "Left side high")
+  tab.reload()
+  tab.click("Undo")
+  expect marks(tab, "left", 4) == "Pd.d" and voices_on(tab) == "left_high"
+}
+
+test "choosing voices in an older tab doesn't save its rhythm over a newer one" {
+  (older, newer) = (open_page(), open_page())
+  newer.click(rower_at("left", 2))
+  older.type("Voices", "Left side high")
+  expect voices_on(newer) == "alike"
+  newer.reload()
+  expect marks(newer, "left", 4) == "Pd.d" and voices_on(newer) == "left_high"
 }
 
 test "Undo brings back the rhythm that a link replaced, and a reload leaves it so" {

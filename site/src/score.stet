@@ -27,18 +27,22 @@ pub fn set_brush(chosen: Stroke?) { @brush = chosen }
 pub fn set_spacing(chosen: Spacing) { @spacing = chosen }
 
 // Takes up the rhythm from an earlier visit. Undo goes back from there through the spares.
-pub fn resume(take last: Rhythm) {
+pub fn resume(take last: Rhythm, heard_in: Voices) {
   for spare in spares.all {
-    if spare != last { @history.record(Draft { plan: spare, voices: @voices }) }
+    if spare != last { @history.record(Draft { plan: spare, voices: heard_in }) }
   }
 
   @plan = last
+  @voices = heard_in
 }
 
 // Puts a whole other rhythm on the boat, and keeps the one that was there.
-pub fn switch_to(take next: Rhythm) {
+pub fn switch_to(take next: Rhythm) { switch_with_voices(next, @voices) }
+
+// A link brings its own voices, and one Undo takes back both.
+pub fn switch_with_voices(take next: Rhythm, chosen: Voices) {
   if next != @plan { spares.keep(@plan) }
-  write(next)
+  change(Draft { plan: next, voices: chosen })
 }
 
 fn write(take next: Rhythm) { change(Draft { plan: next, voices: @voices }) }

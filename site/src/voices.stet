@@ -1,4 +1,5 @@
 // Which side, if either, sounds an octave up. It tells the sides apart on a single speaker.
+import json { Json }
 import ./rhythm { Side }
 
 pub table Voices | title: Str {
@@ -6,6 +7,8 @@ pub table Voices | title: Str {
   left_high      | "Left side high"
   right_high     | "Right side high"
 }
+
+pub Voices is Json
 
 pub table is_high(voices: Voices, side: Side) -> Bool {
   :left_high  | :left  => true
