@@ -7,7 +7,7 @@ import studio
 
 # With every element open to the pointer, the one that a point hits is the one that's drawn on top.
 COVERS = """
-  document.head.insertAdjacentHTML("beforeend", "<style>.chart * { pointer-events: auto !important }</style>");
+  document.head.insertAdjacentHTML("beforeend", "<style>.sheet * { pointer-events: auto !important }</style>");
   document.querySelector(".chart").scrollIntoView();
   const found = new Set();
   function lookForCovers(isZoomed) {
@@ -15,8 +15,8 @@ COVERS = """
     for (const number of document.querySelectorAll(".chart text")) {
       const { x, y, width, height } = number.getBoundingClientRect();
       for (const across of [0.2, 0.5, 0.8]) for (const down of [0.25, 0.5, 0.75]) {
-        const top = document.elementFromPoint(x + across * width, y + down * height);
-        if (isZoomed && !top?.matches(".chart *")) continue;
+        const layers = document.elementsFromPoint(x + across * width, y + down * height), [top] = layers;
+        if (isZoomed && !layers.some(layer => layer.matches(".chart *"))) continue;
         if (top?.parentNode != number.parentNode) found.add(`${top?.closest("[class]").classList} over ${number.textContent}`);
       }
     }

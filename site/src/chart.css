@@ -1,3 +1,4 @@
+.sheet { position: relative; isolation: isolate; height: 100%; min-height: 0; overflow: clip }
 .chart {
   position: relative;
   height: 100%;
@@ -39,7 +40,7 @@ path { fill: none; stroke-linecap: round; stroke-linejoin: round }
 .pencil path { stroke: #77736b; stroke-width: 1.2; opacity: 0.8; vector-effect: non-scaling-stroke }
 .pencil.pointed path { stroke: #2b2925; stroke-width: 3.5 }
 
-.numbers { position: absolute; inset: 0; color: var(--pencil); pointer-events: none }
+.numbers { position: absolute; inset: 0; z-index: 1; color: var(--pencil); pointer-events: none }
 .numbers g { transition: translate 450ms ease-out }
 .numbers circle { fill: var(--paper) }
 .numbers text {
@@ -94,9 +95,26 @@ path { fill: none; stroke-linecap: round; stroke-linejoin: round }
   line-height: 1.2;
 }
 
+/* A phone's chart has no corner that's free of every finish and number, so the stamp goes above it.
+   Its place is kept, so that nothing jumps when it comes. */
+@media (max-width: 860px) {
+  .sheet { display: grid; grid-template: minmax(2rem, auto) minmax(0, 1fr) / minmax(0, 1fr) }
+  .chart { grid-row: 2 }
+  .stamp, .stamp.home {
+    position: static;
+    place-self: center;
+    margin: 0.1rem 0.1rem 0.3rem;
+    padding: 0 0.3rem;
+    font-size: 0.9rem;
+    line-height: 1.2;
+    letter-spacing: 0;
+    text-align: center;
+    rotate: -1deg;
+  }
+  .stamp small { display: inline-block }
+}
+
 @media (max-width: 500px) {
-  .stamp, .stamp.home { top: 0.7rem; right: 0.5rem; font-size: 0.9rem }
-  .stamp:has(small) { padding-inline: 0.3rem; letter-spacing: 0 }
   .strayed { max-width: 70%; padding: 0.1rem 0.3rem; font-size: 0.7rem }
 
   /* The zoom's buttons would cover the start line, and a pinch does their job. */

@@ -28,6 +28,10 @@ live standing = player.decided?.standing(player.run.channel)
 fn places(hulls: [Hull]) -> List<Point> { hulls.map(hull => hull.at) }
 
 pub view Chart() {
+  <div class="sheet"><Drawing/><Stamp/></div>
+}
+
+view Drawing() {
   var zoom = Zoom.new()
   live scale = 1000.0 / plot.size_of(@frame.size)
   live center = (plot.size_of(-@frame.center.x), plot.size_of(@frame.center.y))
@@ -60,24 +64,27 @@ pub view Chart() {
         </g>
       </svg>
     </Zoomable>
-    match player.run.verdict {
-      :home(step) => <p class="stamp home" class.lost={@standing is some(:lost(_))}>
-        "Home in {step}"
-        if @standing is some(standing) {
-          " " <small>{standing.label()}</small>
-        } else if player.decided?.mode == :race {
-          " " <small>"edited on the way"</small>
-        }
-      </p>
-      :aground(_, _) => <p class="stamp">"Aground"</p>
-      :open => {}
-    }
     if not player.run.keeps_to(player.rowing) {
       moment = if @standing is none { "on the way" } else { "since the finish" }
       <p class="strayed">"Edited {moment}. The next {player.mode.noun} will follow the dots."</p>
     }
     <Numbers zoom={@zoom}/>
   </div>
+}
+
+view Stamp() {
+  match player.run.verdict {
+    :home(step) => <p class="stamp home" class.lost={@standing is some(:lost(_))}>
+      "Home in {step}"
+      if @standing is some(standing) {
+        " " <small>{standing.label()}</small>
+      } else if player.decided?.mode == :race {
+        " " <small>"edited on the way"</small>
+      }
+    </p>
+    :aground(_, _) => <p class="stamp">"Aground"</p>
+    :open => {}
+  }
 }
 
 // The water is the center line drawn with a broad round pen, which is just how `Channel.spot` sees

@@ -287,3 +287,43 @@ test "a race can be rowed and pinned on a phone" {
     expect not tab.overflows_horizontally(css(".margin")) and tab.count(css(".cup")) == 5
   }
 }
+
+// Each has a dip on a different seat, so none repeats another, and they all end close together.
+fn seven_races_home() -> List<Entry> {
+  List.filled_by(7, i => {
+    var plan = Rhythm("P.", "P.")
+    for side in Side.all { plan.give(Rower { side, seat: 2 * i + 1 }, :dip) }
+    Entry {
+      ..Entry(forecast(:reach, breath.as_rowed(plan, :race)), plan, mode: :race),
+      number: i + 1,
+    }
+  })
+}
+
+test "on a phone, the stamp is clear of Long Reach's finish and of seven numbers" {
+  set_time_limit(180s)
+  var full = Book {}
+  full.pages[Channel.reach] = seven_races_home()
+  tab = open_blank_tab()
+  tab.add_touch_screen()
+  tab.resize(390, 800)
+  tab.store(:local, "races", json.encode(full))
+  tab.visit("/#race/reach/threes/P.S/PS./480")
+  expect lines(tab).count(line => line.contains("home")) == 7
+  row_for(tab, 53)
+  height = tab.bounding_box(css(".chart")).height
+  wait(helpers.step)
+  tab.click("Pause")
+  wait(1s)
+  expect tab.texts(css(".stamp")) == ["Home in 54 won by 11"]
+  expect tab.bounding_box(css(".chart")).height == height
+
+  for (width, tall) in [(390, 800), (340, 700), (430, 900), (667, 375), (844, 390)] {
+    tab.resize(width, tall)
+    (stamp, sheet) = (tab.bounding_box(css(".stamp")), tab.bounding_box(css(".sheet")))
+    marks = tab.bounding_boxes(css(".finish, .numbers circle"))
+    expect marks.size == 8 and not marks.any(mark => mark.overlaps(stamp))
+    expect sheet.x <= stamp.x <= sheet.x + sheet.width - stamp.width
+    expect sheet.y <= stamp.y and not stamp.overlaps(tab.bounding_box(css(".chart")))
+  }
+}

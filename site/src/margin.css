@@ -78,7 +78,7 @@
     margin-bottom: 0.3rem;
   }
   .waters :global([role="tab"]) { min-height: 2rem; padding: 0; font-size: 0.85rem }
-  .plot { height: min(62vw, 55dvh) }
+  .plot { height: min(62vw + 2rem, 55dvh) }
 
   /* A tab has room for one icon here, and a cup says all that the flag would. */
   .won:has(+ .cup) { display: none }
