@@ -1,0 +1,80 @@
+#!/usr/bin/env python3
+"""Listens to the high voice in Chromium, as it's chosen by a link, by its drop-down and by a swap."""
+import cmath
+
+import studio
+
+STEP_SECONDS = 60 / 480
+
+CHOOSE = """
+  const voices = document.querySelector("[aria-label=Voices]");
+  voices.value = "%s";
+  voices.dispatchEvent(new Event("change", { bubbles: true }));
+"""
+
+# Gives the tape's times from just before the choice, and from when it must have been heard.
+CHOOSE_ON_THE_WAY = """
+  press("Row");
+  await until(async () => await secondsTaped() > 0.5);
+  const before = await secondsTaped(), inked = stepsInked();
+  %s
+  await until(async () => stepsInked() > inked && await secondsTaped() > before + 0.3);
+  const later = stepsInked();
+  await until(() => stepsInked() > later);
+  return [before, await secondsTaped()];
+""" % (CHOOSE % "right_high")
+
+
+def tape_of(run, seconds):
+    return run(f"await until(async () => await secondsTaped() >= {seconds}); return tape(0, {seconds})")
+
+
+def record(link, before="", seconds=2):
+    with studio.open_page(link) as run:
+        run(before)
+        run("press('Row')")
+        return tape_of(run, seconds)
+
+
+def ears(tape):
+    return tape["left"], tape["right"]
+
+
+def note_on(tape, seat):
+    """The strongest pitch on this seat. The thump is the same in both ears, so their difference has none."""
+    start, end = (round(step * STEP_SECONDS * tape["rate"]) for step in (seat - 1, seat - 0.5))
+    stroke = [right - left for left, right in zip(tape["left"][start:end], tape["right"][start:end])]
+
+    def strength(pitch):
+        turn = cmath.exp(2j * cmath.pi * pitch / tape["rate"])
+        return abs(sum(sample * turn**i for i, sample in enumerate(stroke)))
+
+    return max(range(120, 700, 2), key=strength)
+
+
+def main():
+    answer = "lake/fours/P.../..P./480"
+    with studio.open_page("#" + answer) as run:
+        before, after = run(CHOOSE_ON_THE_WAY)
+        seconds = int(after) + 2
+        changed = tape_of(run, seconds)
+    alike, high = (record(mark + answer, seconds=seconds) for mark in ("#", "#right-high/"))
+
+    # Every sound has died away in half a second.
+    start, end = round(before * alike["rate"]), round((after + 0.5) * alike["rate"])
+    assert changed["right"][:start] == alike["right"][:start], "a first visit's voices aren't alike"
+    assert changed["right"][end:] == high["right"][end:] != alike["right"][end:], "the choice wasn't heard on the beat"
+    for seat in (3, 7, 11):
+        assert 1.9 < note_on(high, seat) / note_on(alike, seat) < 2.1, f"seat {seat} isn't an octave up"
+
+    swapped = record("#right-high/" + answer, before="press('Swap sides')", seconds=seconds)
+    assert ears(swapped) == ears(high)[::-1], "a swap isn't a mirror"
+
+    winded = "PPP" + "d" * 45
+    raced = record("#race/reach/fours/P/P/480", before=CHOOSE % "left_high")
+    assert ears(raced) == ears(record(f"#left-high/reach/fours/{winded}/{winded}/480")), "a winded pull isn't its side's dip"
+    assert raced["left"] != raced["right"], "a race has no high voice"
+    print("The high voice sounds as it should.")
+
+
+main()
