@@ -96,3 +96,16 @@ pub proof fn swapping_mirrors_the_sound(
     if kit.level(twin, ear.other(), now) returns twin_level { twin_level == level }
   }
 }
+
+// A high voice touches nothing but its own side's strokes. So where that side rests, each ear gets
+// just what it would with Voices alike.
+pub proof fn only_the_high_side_changes(kit: Kit, struck: Struck, ear: Side, now: Size) {
+  spec alike = Struck { ..struck, voices: :alike }
+
+  require struck.voices != :left_high or struck.beat.pair.left == :rest
+  require struck.voices != :right_high or struck.beat.pair.right == :rest
+
+  claim if kit.hear(struck, ear, now) returns level {
+    if kit.hear(alike, ear, now) returns usual { level == usual }
+  }
+}

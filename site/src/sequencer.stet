@@ -5,6 +5,8 @@ import ./pulse { Pace, Pulse, Rate }
 import ./rhythm { Pair, Rhythm, Seat }
 import ./voices { Voices }
 
+part proofs/sequencer
+
 // All that the page can ask for. To go back to the start line, it adds one to `restarts`.
 pub data Orders {
   rhythm: Rhythm,
