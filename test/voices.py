@@ -62,7 +62,7 @@ def main():
 
     # Every sound has died away in half a second.
     start, end = round(before * alike["rate"]), round((after + 0.5) * alike["rate"])
-    assert changed["right"][:start] == alike["right"][:start], "a first visit's voices aren't alike"
+    assert changed["right"][:start] == alike["right"][:start], "the sound changed before the choice did"
     assert changed["right"][end:] == high["right"][end:] != alike["right"][end:], "the choice wasn't heard on the beat"
     for seat in (3, 7, 11):
         assert 1.9 < note_on(high, seat) / note_on(alike, seat) < 2.1, f"seat {seat} isn't an octave up"
