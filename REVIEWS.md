@@ -40,3 +40,35 @@ I worked the built page in Chromium with real clicks, keys, taps and sound, in w
 - Damaged and very long links were refused. The keys worked in dialogs and on the Voices drop-down, and with no audio thread the crew rowed in silence.
 
 I didn't try again the gaps that earlier tickets accepted: a touch between two of a step's 100 points, and two tabs that save at the same instant.
+
+## 2027-01-08, a second look, at 78097c4
+The code is the same as above, so those six bugs stand. I worked the built page in Chromium, and looked where that review didn't: a bad network, long sessions, leaving the page, the four bent channels, touch, and other devices' settings. The window is 1366 by 650 unless I say otherwise.
+
+### Bugs, worst first
+1. **A moment without the network silences the whole visit, and the page blames the browser.**
+   - Input: open `#reach/fours/P/P/600`, and let it load. Lose the connection (I stopped the server), and press Row. Pause, bring the connection back, wait ten seconds, and press Row again.
+   - Right: sound, at least on the second Row, or else a word that the sound couldn't be fetched and that a reload will mend it. The page "makes all its own sound", and README.md has it row in silence only "where there's no audio thread". This browser has one.
+   - Seen: "This browser won't make sound here, so the crew rows in silence", both times. Pause, Restart and Row don't bring the sound back, though a reload does. A 503 from the server at the first Row does the same.
+2. **From trial 100 on, the numbers on the chart run together.**
+   - Input: have Coconut Bend's log reach trial 100 (I put that one in storage). Then row seven trials in fours until they're aground, with both sides rowing `P`, then `P.`, `PP.d`, `S`, `Pd`, `P.Sd` and `d`.
+   - Right: seven numbers that keep apart. README.md says "A trial's number can be read".
+   - Seen: they overlap, and read as `107103101104` above `105102106`, with their ends off their discs and over the palms. It happens in plain play too. From a fresh browser, one click a loop at the top pace reached trial 106 in under nine minutes, and two numbers read as `103101`.
+3. **An edit after a race has run aground is called "Edited on the way".** This is like bug 6 above, but in Race, which that review took to be right.
+   - Input: open `#race/reach/fours/P/./600`, pause once it's stamped Aground, and click left seat 1.
+   - Right: words that say the edit came afterwards, as they do for a race that got home. The race was decided at step 26, untouched.
+   - Seen: the chart says "Edited on the way", while the log rightly has the race as unedited.
+
+### For the owner to decide
+- **In Practice, should Load bring back a rhythm that was never on the boat?** Open `#lake/fours/P.../..P./600`, pause at step 20, pick Even Keel, row on to step 40, and Restart. The log doesn't mark that trial as edited, though the chart did. Load gives 20 seats of the first rhythm joined to 28 of Even Keel. It does row the same line, but README.md only says that Load "brings back one's rhythm".
+- **Should a paused trial be saved before the page is left?** Pause a lake drawing at step 60. If the tab is closed or the browser quits, it's logged. If the browser is ended by SIGTERM, as at a shutdown, the drawing is gone, though its rhythm is kept. I couldn't try a phone that drops a tab in the background.
+- **Should a finger be able to drag, and to pick out a trial?** The help says to drag, but at 1180 by 820 a finger drawn along nine rowers changes none. A trial in the log is picked out only while a finger is held on it, or by tapping one of its buttons. At 390 by 844, that row and the whole chart aren't on the screen together.
+- **Should the page be readable in a dark high-contrast theme?** With forced colors, the pen's line on the lake has a contrast of about 1.3 to 1, the inventions' sketches 1.5, and the chosen one of Practice and Race about 2.6. Ordinary dark mode is fine.
+
+### What held
+- For 600 random rhythms on the four bent channels, the forecast's verdict, step and bank agreed with a separate judge that read only the drawn banks, line and dots. Eight needed an allowance of 0.003 of a boat, as the drawing is rounded.
+- Eleven races with an edit ahead of the pulse came out the same after Clear, Load and Row. Two were wins, and one a dead heat.
+- The sound played at seven rates from 8,000 to 384,000 samples a second, at much the same level and without clipping. I didn't listen by ear.
+- Fifteen minutes of rowing leaked no memory. With all twelve logs full, an edit took 23 ms, and a pin or a switch under 80.
+- Back returned to a trial that was under way, and showed the trials and pins that another tab had saved meanwhile. With storage blocked, rowing, pinning and Undo still worked.
+- On all five channels, at eleven sizes, neither the stamp nor the note about edits covered the finish. Pinching and panning the chart, sorting the log and then loading, and links with a query or an escaped letter all worked.
+- The keys worked with Caps Lock, and after the focused button was disabled or removed. X does nothing on a Russian layout, nor `[` and `]` where they need AltGr or Option, but each has a button.
