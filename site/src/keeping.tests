@@ -165,6 +165,20 @@ test "editing goes on when nothing can be saved" {
   expect marks(tab, "left", 4) == "Pd.d"
 }
 
+test "editing in a second tab leaves the first tab's rhythm for Undo" {
+  first = open_tab("/#lake/fours/././408")
+  for seat in [1, 4, 7, 12] { first.click(rower_at("left", seat)) }
+  second = open_tab("/")
+  for seat in [1, 2, 3] { second.click(rower_at("right", seat)) }
+  if each(false, true) { second.close() }
+
+  first.reload()
+  left = "d..d..d....d".pad_end(48, fill: '.')
+  expect rhythm_on(first) == Rhythm(left, "ddd".pad_end(48, fill: '.'))
+  first.click("Undo")
+  expect rhythm_on(first) == Rhythm(left, ".")
+}
+
 type Move = compose | link | invention | clear | channel | reload | reload_and_undo
 
 fn make(move: Move, tab: BrowserTab, edit dice: random.Rng) {
