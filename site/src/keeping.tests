@@ -4,6 +4,7 @@ import test_tabs { BrowserTab, css, open_blank_tab, open_tab }
 import ./helpers {
   any_rhythm, link_to, marks, open_page, points_of, rhythm_on, rower_at, voices_on,
 }
+import ./inventions
 import ./rhythm { Rhythm }
 
 with test_tabs
@@ -214,12 +215,54 @@ test "whatever two tabs do, the next visit can get back every rhythm that was co
     if move == :compose { composed.push(rhythm_on(tab)) }
   }
 
-  next = open_tab("/")
-  var found: List<Rhythm> = [rhythm_on(next)]
-  while not next.is_disabled("Undo") {
-    next.click("Undo")
-    found.push(rhythm_on(next))
+  found = undo_all(open_tab("/"))
+  expect composed.size > 1 and composed.count(plan => not found.has(plan)) == 0
+}
+
+// The rhythm on the boat, and then each one that Undo gives.
+fn undo_all(tab: BrowserTab) -> List<Rhythm> {
+  var found: List<Rhythm> = [rhythm_on(tab)]
+  while not tab.is_disabled("Undo") {
+    tab.click("Undo")
+    found.push(rhythm_on(tab))
   }
 
-  expect composed.size > 1 and composed.count(plan => not found.has(plan)) == 0
+  found
+}
+
+// A visit could itself keep a rhythm from being lost, so this looks without making one.
+fn saved_rhythms(tab: BrowserTab) -> List<Rhythm> {
+  json.decode<List<Rhythm>>(tab.stored(:local, "spares") else "[]")
+    + [json.decode<Setup>(tab.stored(:local, "setup") else panic("nothing is saved")).plan]
+}
+
+// These make so few rhythms that tabs often come to the same one by different ways.
+fn wander(tab: BrowserTab, edit dice: random.Rng) {
+  match dice.below(12) {
+    0 | 1 => tab.click(rower_at("left", 2))
+    2 | 3 => tab.click("Swap sides")
+    4 | 5 | 6 => tab.press("ctrl+z")
+    7 => tab.press("ctrl+shift+z")
+    8 => tab.visit(["/#lake/fours/P./d./480", "/#eel/fours/d./P./300"][dice.below(2)])
+    9 => tab.click("Even Keel")
+    10 => tab.type("Voices", ["Left side high", "Voices alike"][dice.below(2)])
+    else => tab.reload()
+  }
+}
+
+test "whatever one tab does, the rhythm that each tab is showing stays saved" {
+  set_time_limit(300s)
+  var dice = random.new(u64(each(0..6)))
+  tabs = [open_tab("/#lake/fours/P./d./480"), open_tab("/"), open_tab("/")]
+  var showing = tabs.map(rhythm_on)
+  for _ in 0..30 {
+    busy = dice.below(3)
+    wander(tabs[busy], edit dice)
+    showing[busy] = rhythm_on(tabs[busy])
+    safe = saved_rhythms(tabs[busy]) + inventions.all.map(invention => invention.rhythm)
+    expect showing.count(plan => not safe.has(plan)) == 0
+  }
+
+  stored = saved_rhythms(tabs[0])
+  expect Set.of(undo_all(open_tab("/"))) == Set.of(stored)
 }
