@@ -61,6 +61,16 @@ function freeze(milliseconds) {
   for (const end = performance.now() + milliseconds; performance.now() < end;);
 }
 
+// Leaves room for just so many more letters.
+function fillStorage(room) {
+  let filler = "";
+  for (let size = 1 << 23; size >= 1; size /= 2) {
+    try { localStorage.filler = filler + "x".repeat(size) } catch { continue }
+    filler = localStorage.filler;
+  }
+  localStorage.filler = filler.slice(room);
+}
+
 function press(label) {
   [...document.querySelectorAll("button")].find(button => button.textContent == label).click();
 }

@@ -14,6 +14,7 @@ live current = Setup {
   pace: player.pace,
   mode: player.mode,
   voices: score.voices,
+  owner: score.id,
 }
 
 live saved = storage.slot<Setup?>("setup", none)
@@ -21,6 +22,11 @@ live saved = storage.slot<Setup?>("setup", none)
 // A tab reads this only as it opens, so that another tab's edits never change what it's playing.
 task keep {
   if @saved.value is some(last) {
+    // The tab that saved it may still be open, and now neither may simply write over it.
+    if last.owner is not none {
+      @saved.change(it => it = it.map(found => Setup { ..found, owner: none }))
+    }
+
     score.resume(last.plan, last.voices)
     adopt(last)
   }
@@ -34,14 +40,24 @@ task keep {
   }
 }
 
-// The saved rhythm may be another tab's. It only gives way to a new rhythm, and is then kept as a
-// spare.
+// The saved rhythm only gives way to a new one. Unless it's this tab's alone, another tab may be
+// showing it, so it has to be safe among the spares first.
 fn save(latest: Setup, before: Setup) {
-  if latest.plan == before.plan {
-    @saved.change(it => it = Setup { ..latest, plan: it?.plan else latest.plan })
-  } else if @saved.change(it => replace(edit it, latest)) is some(replaced) {
-    if replaced.plan != before.plan { spares.keep(replaced.plan) }
+  if (latest.plan, latest.owner) == (before.plan, before.owner) {
+    @saved.change(it => {
+      last = it else latest
+      it = Setup { ..latest, plan: copy last.plan, owner: last.owner }
+    })
+
+    return
   }
+
+  @saved.read_again()
+  if @saved.value is some(last) and last.owner != before.owner and not spares.keep(last.plan) {
+    return
+  }
+
+  @saved.change(it => it = latest)
 }
 
 // The code is taken off the address once it's read, or a reload would undo any later edits.

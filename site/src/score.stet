@@ -2,17 +2,18 @@
 import extra/undo
 import ./inventions
 import ./rhythm { Meter, Rhythm, Rower, Seat, Spacing, Stroke, seat_count }
-import ./spares
+import ./spares { DraftId }
 import ./voices { Voices }
 
 pub var plan = inventions.first_light
 pub var voices = Voices.alike
+pub var id = spares.new_id()
 
 // What Undo brings back.
-pub data Draft { plan: Rhythm, voices: Voices }
+pub data Draft { plan: Rhythm, voices: Voices, id: DraftId }
 
 pub var history = undo.History<Draft>.new()
-live draft = Draft { plan: @plan, voices: @voices }
+live draft = Draft { plan: @plan, voices: @voices, id: @id }
 
 // With no brush, a click takes a rower on to the next stroke.
 pub var brush: Stroke? = none
@@ -29,7 +30,9 @@ pub fn set_spacing(chosen: Spacing) { @spacing = chosen }
 // Takes up the rhythm from an earlier visit. Undo goes back from there through the spares.
 pub fn resume(take last: Rhythm, heard_in: Voices) {
   for spare in spares.all {
-    if spare != last { @history.record(Draft { plan: spare, voices: heard_in }) }
+    if spare != last {
+      @history.record(Draft { plan: spare, voices: heard_in, id: spares.new_id() })
+    }
   }
 
   @plan = last
@@ -42,21 +45,26 @@ pub fn switch_to(take next: Rhythm) { switch_with_voices(next, @voices) }
 // A link brings its own voices, and one Undo takes back both.
 pub fn switch_with_voices(take next: Rhythm, chosen: Voices) {
   if next != @plan { spares.keep(@plan) }
-  change(Draft { plan: next, voices: chosen })
+  change(next, chosen)
 }
 
-fn write(take next: Rhythm) { change(Draft { plan: next, voices: @voices }) }
+fn write(take next: Rhythm) { change(next, @voices) }
 
 // Makes a change as one step that can be undone.
-fn change(take next: Draft) {
+fn change(take next: Rhythm, chosen: Voices) {
   @drag = none
-  if next == @draft { return }
+  if next == @plan and chosen == @voices { return }
   @history.record(@draft)
-  take_up(next)
+  take_up(Draft {
+    id: if next == @plan { @id } else { spares.new_id() },
+    plan: next,
+    voices: chosen,
+  })
 }
 
 fn take_up(take next: Draft) {
   @voices = next.voices
+  @id = next.id
   if next.plan != @plan { @plan = next.plan }
 }
 
@@ -99,11 +107,9 @@ task end_drags {
 }
 
 // The high voice crosses with its strokes, or the swap wouldn't mirror the sound.
-pub fn swap_sides() {
-  change(Draft { plan: @plan.swapped(), voices: @voices.swapped() })
-}
+pub fn swap_sides() { change(@plan.swapped(), @voices.swapped()) }
 
-pub fn set_voices(chosen: Voices) { change(Draft { plan: @plan, voices: chosen }) }
+pub fn set_voices(chosen: Voices) { change(@plan, chosen) }
 pub fn shift_to_bow() { write(@plan.shifted(seat_count - 1)) }
 pub fn shift_to_stern() { write(@plan.shifted(1)) }
 pub fn clear() { switch_to(@plan.cleared()) }

@@ -6,14 +6,21 @@ import ./rhythm { Rhythm }
 
 const most_spares = 100
 
+// Each time that a rhythm is put on a boat or edited, it gets an id that no other tab's has.
+pub type DraftId = Int
+
+pub fn new_id() -> DraftId { Random.below(1 << 48) }
+
 live saved = storage.slot<List<Rhythm>>("spares", [])
 
 // The oldest comes first.
 pub live all = @saved.value
 
-pub fn keep(plan: Rhythm) {
-  if plan.is_silent() or inventions.all.any(invention => invention.rhythm == plan) { return }
+// Returns false if it needed saving, and the browser wouldn't.
+pub fn keep(plan: Rhythm) -> ignorable Bool {
+  if plan.is_silent() or inventions.all.any(invention => invention.rhythm == plan) { return true }
   @saved.change(it => add(edit it, plan))
+  not @saved.has_failed
 }
 
 fn add(edit kept: List<Rhythm>, plan: Rhythm) {
