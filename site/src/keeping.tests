@@ -180,6 +180,52 @@ test "editing in a second tab leaves the first tab's rhythm for Undo" {
   expect rhythm_on(first) == Rhythm(left, ".")
 }
 
+const first_link = Rhythm("PS.d", "d.SP")
+const second_link = Rhythm("P...", "..P.")
+
+fn open_two_links() -> BrowserTab {
+  tab = open_tab("/#lake/fours/PS.d/d.SP/408")
+  tab.visit("/#lake/fours/P.../..P./408")
+  tab
+}
+
+test "clicks that were undone don't come back on the next visit, or push out a rhythm" {
+  set_time_limit(240s)
+  (is_reloaded, clicks) = each((false, 1), (true, 1), (false, 120), (true, 120))
+  tab = open_two_links()
+  if is_reloaded {
+    tab.reload()
+  } else {
+    for control in ["Even Keel", "Undo"] { tab.click(control) }
+  }
+
+  for i in 1..=clicks {
+    if i == 97 { tab.type("Repeat edits", "Edit every 24th") }
+    tab.click(rower_at(["left", "right"][i / 48 % 2], i % 48 + 1))
+    tab.press("ctrl+z")
+  }
+
+  tab.reload()
+  expect undo_all(tab) == [second_link, first_link]
+}
+
+test "Redo brings back a click that was undone" {
+  tab = open_two_links()
+  for control in [rower_at("left", 2), "Even Keel", "Undo", "Undo", "Redo"] { tab.click(control) }
+  expect marks(tab, "left", 8) == "Pd..P..."
+  tab.click("Redo")
+  tab.reload()
+  tab.click("Undo")
+  expect marks(tab, "left", 8) == "Pd..P..."
+}
+
+test "a link's rhythm that's left by Undo is kept for the next visit" {
+  tab = open_two_links()
+  tab.click("Undo")
+  tab.reload()
+  expect undo_all(tab) == [first_link, second_link]
+}
+
 type Move = compose | link | invention | clear | channel | reload | reload_and_undo
 
 fn make(move: Move, tab: BrowserTab, edit dice: random.Rng) {
