@@ -312,3 +312,67 @@ test "whatever one tab does, the rhythm that each tab is showing stays saved" {
   stored = saved_rhythms(tabs[0])
   expect Set.of(undo_all(open_tab("/"))) == Set.of(stored)
 }
+
+// Each of these is a change to the rhythm, and `number` makes it one that hasn't been seen before.
+fn make_edits(tab: BrowserTab, number: Int, edit dice: random.Rng) -> List<Rhythm> {
+  tab.click(rower_at("right", 10 + number))
+  clicked = rhythm_on(tab)
+  match dice.below(5) {
+    0 => tab.click("Shift to the stern")
+    1 => tab.click("Swap sides")
+    2 => tab.type("Thump", "Thump in {if clicked.meter == :fours { "threes" } else { "fours" }}")
+    else => return [clicked]
+  }
+
+  [clicked, rhythm_on(tab)]
+}
+
+test "edits that are undone leave nothing, whatever came between, and whole rhythms stay" {
+  set_time_limit(300s)
+  var dice = random.new(u64(each(0..6))), undone = List<Rhythm>()
+  (tab, other) = (open_two_links(), open_tab("/"))
+  for _ in 0..dice.below(4) { wander(tab, edit dice) }
+  var whole = saved_rhythms(tab) + [rhythm_on(tab)]
+  for number in 0..4 {
+    undone += make_edits(tab, number, edit dice)
+    match dice.below(4) {
+      0 => {
+        whole.push(any_rhythm(edit dice))
+        tab.visit(link_to(:lake, whole[whole.size - 1]))
+        tab.click("Undo")
+      }
+      1 => for control in ["Clear the boat", "Undo", "Redo", "Undo"] { tab.click(control) }
+      2 => other.click(rower_at("left", 20 + number))
+      else => for control in ["Undo", "Redo"] { tab.click(control) }
+    }
+  }
+
+  for _ in undone { tab.click("Undo") }
+  found = undo_all(open_tab("/"))
+  expect undone.count(plan => found.has(plan)) == 0
+  found_or_built_in = found + inventions.all.map(invention => invention.rhythm)
+  expect whole.count(plan => not found_or_built_in.has(plan)) == 0
+}
+
+test "an older page's hundred spares outlast visits and undone edits, and Undo goes no further" {
+  set_time_limit(300s)
+  var dice = random.new(1)
+  plans = List.filled_by(102, _ => any_rhythm(edit dice))
+  tab = open_blank_tab()
+  tab.store(:local, "spares", json.encode(plans[..100]))
+  tab.store(:local, "setup", `{"water":"lake","pace":300,"plan":` + json.encode(plans[100]) + "}")
+  tab.visit("/")
+  for number in 0..3 {
+    for _ in make_edits(tab, number, edit dice) { tab.click("Undo") }
+    tab.reload()
+  }
+
+  is_one_replaced = each(false, true)
+  if is_one_replaced {
+    tab.visit(link_to(:lake, plans[101]))
+    tab.reload()
+  }
+
+  for _ in 0..100 { tab.press("ctrl+z") }
+  expect rhythm_on(tab) == plans[if is_one_replaced { 1 } else { 0 }] and tab.is_disabled("Undo")
+}
