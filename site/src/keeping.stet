@@ -14,7 +14,7 @@ live current = Setup {
   pace: player.pace,
   mode: player.mode,
   voices: score.voices,
-  owner: score.id,
+  owner: score.origin.id,
 }
 
 live saved = storage.slot<Setup?>("setup", none)
@@ -53,7 +53,9 @@ fn save(latest: Setup, before: Setup) {
   }
 
   @saved.read_again()
-  if @saved.value is some(last) and last.owner != before.owner and not spares.keep(last.plan) {
+  if @saved.value is some(last)
+      and last.owner != before.owner
+      and not spares.keep(last.plan, last.owner) {
     return
   }
 

@@ -7,13 +7,19 @@ import ./voices { Voices }
 
 pub var plan = inventions.first_light
 pub var voices = Voices.alike
-pub var id = spares.new_id()
+
+// How a rhythm came to the boat. One that isn't an edit came whole, as a link's does.
+pub data Origin { id: DraftId, is_edit: Bool }
+
+fn Origin.new(is_edit: Bool) -> Origin { Origin { id: spares.new_id(), is_edit } }
+
+pub var origin = Origin(is_edit: false)
 
 // What Undo brings back.
-pub data Draft { plan: Rhythm, voices: Voices, id: DraftId }
+pub data Draft { plan: Rhythm, voices: Voices, origin: Origin }
 
 pub var history = undo.History<Draft>.new()
-live draft = Draft { plan: @plan, voices: @voices, id: @id }
+live draft = Draft { plan: @plan, voices: @voices, origin: @origin }
 
 // With no brush, a click takes a rower on to the next stroke.
 pub var brush: Stroke? = none
@@ -29,10 +35,8 @@ pub fn set_spacing(chosen: Spacing) { @spacing = chosen }
 
 // Takes up the rhythm from an earlier visit. Undo goes back from there through the spares.
 pub fn resume(take last: Rhythm, heard_in: Voices) {
-  for spare in spares.all {
-    if spare != last {
-      @history.record(Draft { plan: spare, voices: heard_in, id: spares.new_id() })
-    }
+  for spare in spares.behind(last) {
+    @history.record(Draft { plan: spare, voices: heard_in, origin: Origin(is_edit: false) })
   }
 
   @plan = last
@@ -44,27 +48,31 @@ pub fn switch_to(take next: Rhythm) { switch_with_voices(next, @voices) }
 
 // A link brings its own voices, and one Undo takes back both.
 pub fn switch_with_voices(take next: Rhythm, chosen: Voices) {
-  if next != @plan { spares.keep(@plan) }
-  change(next, chosen)
+  change(next, chosen, is_edit: false)
 }
 
 fn write(take next: Rhythm) { change(next, @voices) }
 
 // Makes a change as one step that can be undone.
-fn change(take next: Rhythm, chosen: Voices) {
+fn change(take next: Rhythm, chosen: Voices, is_edit: Bool = true) {
   @drag = none
   if next == @plan and chosen == @voices { return }
   @history.record(@draft)
-  take_up(Draft {
-    id: if next == @plan { @id } else { spares.new_id() },
+  go_on_to(Draft {
+    origin: if next == @plan { @origin } else { Origin(is_edit) },
     plan: next,
     voices: chosen,
   })
 }
 
+fn go_on_to(take next: Draft) {
+  if next.origin != @origin and not next.origin.is_edit { spares.keep(@plan, @origin.id) }
+  take_up(next)
+}
+
 fn take_up(take next: Draft) {
   @voices = next.voices
-  @id = next.id
+  @origin = next.origin
   if next.plan != @plan { @plan = next.plan }
 }
 
@@ -117,18 +125,20 @@ pub fn set_meter(meter: Meter) { write(Rhythm { ..@plan, meter }) }
 
 pub fn undo_edit() {
   @drag = none
-  undone = @plan
   var earlier = @draft
   @history.undo(edit earlier)
-  take_up(earlier)
 
-  // Going back to a spare leaves a whole rhythm behind, and not just an edit.
-  if @plan != undone and spares.all.has(@plan) { spares.keep(undone) }
+  // An edit may have become a spare, if something took its place in the meantime.
+  if earlier.origin != @origin {
+    if @origin.is_edit { spares.take_back(@origin.id) } else { spares.keep(@plan, @origin.id) }
+  }
+
+  take_up(earlier)
 }
 
 pub fn redo_edit() {
   @drag = none
   var later = @draft
   @history.redo(edit later)
-  take_up(later)
+  go_on_to(later)
 }
