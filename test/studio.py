@@ -13,6 +13,14 @@ HERE = pathlib.Path(__file__).parent
 
 
 class QuietHandler(http.server.SimpleHTTPRequestHandler):
+    refusal = None
+
+    def do_GET(self):
+        if self.refusal is None:
+            super().do_GET()
+        elif self.refusal != "hang up":
+            self.send_error(self.refusal)
+
     def log_message(self, *_):
         pass
 
@@ -22,6 +30,14 @@ def serve():
     server = http.server.ThreadingHTTPServer(("127.0.0.1", 0), handler)
     threading.Thread(target=server.serve_forever, daemon=True).start()
     return "http://%s:%d/" % server.server_address
+
+
+@contextlib.contextmanager
+def outage(refusal):
+    """Meanwhile the server answers every request with this status, or it may "hang up"."""
+    QuietHandler.refusal = refusal
+    yield
+    QuietHandler.refusal = None
 
 
 @contextlib.contextmanager

@@ -79,6 +79,10 @@ function isPaused() {
   return document.querySelector(".go").textContent == "Row";
 }
 
+function warning() {
+  return document.querySelector(".alert")?.textContent ?? null;
+}
+
 function stepsInked() {
   return document.querySelector(".ink .line").getAttribute("d").split("L").length - 1;
 }
