@@ -18,6 +18,18 @@ def energy(samples):
     return sum(sample * sample for sample in samples) / len(samples)
 
 
+def strokes_heard(recording):
+    """The time and side of each stroke. A pause takes them off the beat, so this looks for their starts."""
+    left, right, rate = recording["left"], recording["right"], recording["rate"]
+    strokes, at, length = [], 0, round(0.9 * STEP_SECONDS * rate)
+    while at < len(left):
+        if abs(left[at] - right[at]) > 0.1:
+            strokes.append((at / rate, "L" if energy(left[at:at + length]) > energy(right[at:at + length]) else "R"))
+            at += length
+        at += 1
+    return strokes
+
+
 def sides_inked(run):
     path = run("return document.querySelector('.ticks.is-dip').getAttribute('d')")
     return "".join("L" if float(tip) < float(root) else "R" for root, tip in re.findall(r"M(\S+) \S+?L(\S+) ", path))

@@ -5,7 +5,7 @@ import json
 import random
 
 import studio
-from dips import LINK, SIDES, STEP_SECONDS, WHOLE_TAPE, energy, sides_inked
+from dips import LINK, SIDES, WHOLE_TAPE, sides_inked, strokes_heard
 
 CALL_ON_THE_BEND = """
   press("Row");
@@ -41,18 +41,6 @@ ANY_CALL = """
   }
   return [from, await secondsTaped()];
 """
-
-
-def strokes_heard(recording):
-    """The time and side of each stroke. A pause takes them off the beat, so this looks for their starts."""
-    left, right, rate = recording["left"], recording["right"], recording["rate"]
-    strokes, at, length = [], 0, round(0.9 * STEP_SECONDS * rate)
-    while at < len(left):
-        if abs(left[at] - right[at]) > 0.1:
-            strokes.append((at / rate, "L" if energy(left[at:at + length]) > energy(right[at:at + length]) else "R"))
-            at += length
-        at += 1
-    return strokes
 
 
 def main():

@@ -1,8 +1,13 @@
 #!/usr/bin/env python3
 """Has the server fail just as the page fetches its sound."""
+import json
+import random
+
 import studio
+from dips import LINK, SIDES, WHOLE_TAPE, sides_inked, strokes_heard
 
 UNFETCHED = "The sound couldn't be fetched, so the crew rows in silence. Row will try again."
+UNABLE = "This browser won't make sound here, so the crew rows in silence."
 
 ROW_TO_TEN = """
   press("Row");
@@ -17,6 +22,21 @@ ROW_HOME = """
   return [warning(), document.querySelector(".log tbody").innerText.split(/\\s+/).join(" ").trim()];
 """
 
+# Presses these buttons, so many milliseconds apart, and then rows on and pauses.
+ROW_ON = """
+  const [labels, gap, steps] = %s;
+  const before = stepsInked(), from = labels.includes("Restart") ? 0 : before;
+  for (const label of labels) {
+    press(label);
+    if (gap) await new Promise(go => setTimeout(go, gap));
+  }
+  if (from < before) await until(() => stepsInked() < before);
+  await until(() => stepsInked() >= from + steps);
+  press("Pause");
+  await new Promise(go => setTimeout(go, 200));
+  return warning();
+"""
+
 
 def check_the_next_row_has_sound():
     with studio.open_page("#reach/fours/P/P/600") as run:
@@ -28,8 +48,40 @@ def check_the_next_row_has_sound():
         assert run("return secondsTaped()") > 0
 
 
+def check_any_outage(dice, way_back, gap):
+    """However often the fetch fails, the sound takes up the strokes where the silence left off."""
+    with studio.open_page(LINK) as run:
+        for _ in range(dice.randint(1, 3)):
+            with studio.outage(dice.choice([503, 404, "hang up"])):
+                labels = dice.choice([["Row"], ["Row", "Pause", "Row"]])
+                warning = run(ROW_ON % json.dumps([labels, dice.choice([0, 40]), dice.randint(10, 25)]))
+            assert warning == UNFETCHED, warning
+
+        unheard = 0 if "Restart" in way_back else len(sides_inked(run))
+        warning = run(ROW_ON % json.dumps([way_back, gap, 12]))
+        assert warning is None, warning
+        heard, inked = "".join(side for _, side in strokes_heard(run(WHOLE_TAPE))), sides_inked(run)
+        assert inked == (SIDES * 6)[:len(inked)] and heard == inked[unheard:], (
+            f"after {way_back}, a stroke was skipped or repeated:\nheard {' ' * unheard}{heard}\ninked {inked}"
+        )
+        run('press("Row"); await (await tapeNode).context.suspend(); await until(isPaused)')
+
+
+def check_a_browser_that_cannot(lack):
+    with studio.open_page(LINK) as run:
+        run(lack)
+        warnings = [run(ROW_ON % json.dumps([["Row"], 0, 3])) for _ in range(2)]
+        inked = sides_inked(run)
+        assert warnings == [UNABLE] * 2 and SIDES.startswith(inked), (lack, warnings, inked)
+
+
 def main():
     check_the_next_row_has_sound()
+    dice = random.Random(1)
+    for way_back, gap in [(["Row"], 0), (["Row", "Pause", "Row"], 20), (["Restart", "Row"], 40), (["Row", "Restart"], 0)]:
+        check_any_outage(dice, way_back, gap)
+    for lack in ["delete window.AudioContext", "delete BaseAudioContext.prototype.audioWorklet"]:
+        check_a_browser_that_cannot(lack)
     print("The sound comes back.")
 
 
