@@ -27,7 +27,8 @@ ROW_ON = """
   const [labels, gap, steps] = %s;
   const before = stepsInked(), from = labels.includes("Restart") ? 0 : before;
   for (const label of labels) {
-    press(label);
+    // With no gap, Row hasn't yet been redrawn as Pause.
+    if (label == "Restart") press(label); else document.querySelector(".go").click();
     if (gap) await new Promise(go => setTimeout(go, gap));
   }
   if (from < before) await until(() => stepsInked() < before);

@@ -31,10 +31,8 @@ view Page() {
       <Modes/>
       <Transport/>
     </header>
-    if player.has_no_sound {
-      <p class="alert warning" role="alert">
-        "This browser won't make sound here, so the crew rows in silence."
-      </p>
+    if player.silence is some(silence) {
+      <p class="alert warning" role="alert">{silence.warning}</p>
     }
     <Boat/>
     <Toolbar/>

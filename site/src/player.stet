@@ -45,7 +45,13 @@ pub var restarts_heard = 0
 // How long a drawing of the boat takes to glide to the next step. It jumps back to the start line.
 pub live glide_ms = if @run.rowed.size > 1 { 60_000 / @pace } else { 0 }
 
-pub var has_no_sound = false
+pub table Silence | warning: Str {
+  unable          | "This browser won't make sound here, so the crew rows in silence."
+  unfetched       | "The sound couldn't be fetched, so the crew rows in silence. Row will try again."
+}
+
+// Why there was no sound, the last time that it was tried.
+pub var silence: Silence? = none
 
 // The rhythm and the mode that the latest beat came from, which the trial is logged with.
 var last_rowed = Rhythm(".", ".")
@@ -68,7 +74,7 @@ pub fn play_or_pause() {
   @is_playing = not @is_playing
 
   // A browser allows sound only after a click or a key press, so it has to be started from here.
-  if not @has_begun { @audio = Speakers.open() }
+  if @is_playing and @audio is none and @silence != :unable { @audio = Speakers.open() }
   @has_begun = true
   wake_audio()
 }
@@ -83,7 +89,7 @@ action wake_audio() {
 
 // The crew can't row while the sound is suspended, and only goes on when Row is pressed.
 task pause_with_the_sound {
-  run while @has_begun and not @has_no_sound
+  run while @audio is not none
 
   context = @audio else return
   loop {
@@ -110,20 +116,39 @@ pub fn choose(water: Channel, mode: Mode) {
 task keep_time {
   run while @has_begun
 
-  if @audio is some(context) { await play_aloud(context) }
-  @has_no_sound = true
-  await play_silently()
+  var silent = Sequencer(@orders, 4000)
+  loop {
+    @silence = if @audio is some(context) { await play_aloud(context, silent) } else { :unable }
+    close_audio()
+    await play_silently(edit silent)
+  }
 }
 
-// This only returns if the audio thread can't be used, as on a page that isn't served by https.
-fn play_aloud(context: AudioContext) {
-  rate = pulse.Rate.of(context.sample_rate.to_int() else return) else return
+// A context may remember that its script failed, so each try has a new one.
+action close_audio() {
+  overlap if running
+
+  wake_audio.stop()
+  context = @audio.take() else return
+  await context.close() catch _ {}  // The browser has closed it already.
+}
+
+// The synth goes on from where the silent sequencer has got to. This only returns if it can't.
+fn play_aloud(context: AudioContext, silent: Sequencer) -> Silence {
+  // A page that isn't served by https has no audio thread.
+  if not context.supports("audioWorklet") { return :unable }
+  rate = pulse.Rate.of(context.sample_rate.to_int() else return :unable) else return :unable
 
   // The synth starts paused, or its first beat could go by before it reaches the speakers.
-  first = Orders { ..@orders, is_playing: false }
-  var (node, kept) =
-    await sound.keep(context, () => Synth(first, rate), Synth.fill, channels: 2) else return
+  (first, seat) = (Orders { ..silent.orders, is_playing: false }, silent.pulse.seat)
+  var (node, kept) = await sound.keep(
+    context,
+    () => Synth(first, rate, seat: seat),
+    Synth.fill,
+    channels: 2,
+  ) else return :unfetched
   node.connect(context.destination)
+  @silence = none
   loop {
     (sent, lag) = (@orders, frames_to_the_ear(context))
     (events, is_idle) = await kept.run((edit it) => it.exchange(sent, lag))
@@ -144,12 +169,11 @@ fn frames_to_the_ear(context: AudioContext) -> Size {
   (context.output_latency * context.sample_rate).to_int_clamped(0, Size.largest())
 }
 
-// With no sound, the same sequencer runs here, a slice of time at once.
-fn play_silently() {
-  var silent = Sequencer(@orders, 4000)
+// With no sound, the same sequencer runs here, a slice of time at once, until Row tries again.
+fn play_silently(edit silent: Sequencer) {
   began = Clock.monotonic()
   var last = 0
-  loop {
+  while @audio is none {
     sent = @orders
     silent.obey(sent)
     now = (Clock.monotonic() - began).ms()

@@ -53,11 +53,11 @@ pub type Sequencer {
       and every earlier in 0..later { @unreported[earlier].frame <= report.frame }
   }
 
-pub fn Sequencer.new(take orders: Orders, rate: Rate) -> Sequencer {
-  claim result.orders == old orders and result.pulse == Pulse(rate)
+pub fn Sequencer.new(take orders: Orders, rate: Rate, seat: Seat = 0) -> Sequencer {
+  claim result.orders == old orders and result.pulse == Pulse(rate, seat: seat)
   claim result.frame == 0 and result.unreported == []
 
-  Sequencer { orders, pulse: Pulse(rate) }
+  Sequencer { orders, pulse: Pulse(rate, seat: seat) }
 }
 
 // The events that the page has yet to be told of.

@@ -2,7 +2,7 @@
 import ./breath
 import ./mixer { Kit, Struck, full_scale }
 import ./pulse { Rate }
-import ./rhythm { Side }
+import ./rhythm { Seat, Side }
 import ./sequencer { Beat, Event, Orders, Sequencer }
 import ./timbres
 
@@ -12,8 +12,10 @@ pub type Synth { sequencer: Sequencer, kit: Kit, ringing: List<Struck> = [], now
   // The sequencer only moves as sound is made, so no beat can go by in silence.
   claim @sequencer.frame == @now
 
-pub fn Synth.new(take orders: Orders, rate: Rate) -> Synth {
-  Synth { sequencer: Sequencer(orders, rate), kit: Kit(rate) }
+pub fn Synth.new(take orders: Orders, rate: Rate, seat: Seat = 0) -> Synth {
+  claim result.sequencer.pulse.seat == seat and result.sequencer.events() == []
+
+  Synth { sequencer: Sequencer(orders, rate, seat: seat), kit: Kit(rate) }
 }
 
 // The page's one way in. It leaves its orders, and gets the events that have reached the ear, and

@@ -16,11 +16,16 @@ spec fn differ_only_in_voices(twin: Orders, plain: Orders) -> Bool {
 
 // Nothing calls these four. Together they prove that two sequencers report the same beats at the
 // same times, however the voices of either are changed.
-pub fn sequencers_begin_in_step(orders: Orders, revoiced: Orders, rate: Rate) -> ProofOnly<Bool> {
+pub fn sequencers_begin_in_step(
+  orders: Orders,
+  revoiced: Orders,
+  rate: Rate,
+  seat: Seat,
+) -> ProofOnly<Bool> {
   proved require differ_only_in_voices(revoiced, orders)
   claim result
 
-  (plain, twin) = (Sequencer(orders, rate), Sequencer(revoiced, rate))
+  (plain, twin) = (Sequencer(orders, rate, seat: seat), Sequencer(revoiced, rate, seat: seat))
   proof_only(twin.keeps_step_with(plain))
 }
 

@@ -16,11 +16,16 @@ spec fn are_swapped(twin: Orders, plain: Orders) -> Bool {
 
 // Nothing calls these three. Together they prove that two synths with swapped orders mirror each
 // other from the start, through any edits, and on every frame.
-pub fn synths_begin_mirrored(orders: Orders, swapped: Orders, rate: Rate) -> ProofOnly<Bool> {
+pub fn synths_begin_mirrored(
+  orders: Orders,
+  swapped: Orders,
+  rate: Rate,
+  seat: Seat,
+) -> ProofOnly<Bool> {
   proved require are_swapped(swapped, orders)
   claim result
 
-  (plain, twin) = (Synth(orders, rate), Synth(swapped, rate))
+  (plain, twin) = (Synth(orders, rate, seat: seat), Synth(swapped, rate, seat: seat))
   proof_only(twin.mirrors(plain))
 }
 
