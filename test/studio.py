@@ -51,4 +51,9 @@ def open_page(link="", size=(800, 600)):
         tab.call("Page.addScriptToEvaluateOnNewDocument", source=(HERE / "tape.js").read_text())
         tab.visit(serve() + link)
         tab.run("until(() => !location.hash)")
-        yield lambda script: tab.run("(async () => { %s })()" % script)
+
+        def run(script):
+            return tab.run("(async () => { %s })()" % script)
+
+        run.tab = tab
+        yield run
