@@ -1,10 +1,10 @@
 #!/usr/bin/env python3
 """Checks the contrast of the words on buttons. A page test can't see colors."""
-import json
-
 import studio
 
-# Gives each enabled control's words, with their contrast against all that's painted under them.
+STATES = [[], ["hover"], ["focus", "focus-visible", "focus-within"], ["hover", "active", "focus", "focus-within"]]
+
+# Gives each enabled button's words, with their contrast against all that's painted under them.
 CONTRASTS = """
   for (const animation of document.getAnimations()) if (animation.effect.getTiming().iterations < Infinity) animation.finish();
   const pen = new OffscreenCanvas(1, 1).getContext("2d", { willReadFrequently: true });
@@ -16,13 +16,16 @@ CONTRASTS = """
   }
   const styles = element => element ? [...styles(element.parentElement), getComputedStyle(element)] : [];
   function contrast(element) {
-    let behind = paint("white", 1), opacity = 1;
-    for (const style of styles(element)) behind = paint(style.backgroundColor, opacity *= style.opacity);
+    // The words may lie on one of the squared paper's heavy lines.
+    const [paper, ...layers] = styles(element);
+    paint(paper.backgroundColor, 1);
+    let behind = paint(paper.getPropertyValue("--heavy"), 1), opacity = 1;
+    for (const style of layers) behind = paint(style.backgroundColor, opacity *= style.opacity);
     const words = paint(getComputedStyle(element).color, opacity);
     return Math.max(words / behind, behind / words);
   }
   const wordsOf = element => [...element.childNodes].filter(node => node instanceof Text).map(node => node.data).join("").trim();
-  return [...document.querySelectorAll(%s)]
+  return [...document.querySelectorAll("button:enabled, button:enabled *")]
     .filter(element => wordsOf(element) && element.checkVisibility())
     .map(element => [wordsOf(element), contrast(element)]);
 """
@@ -42,20 +45,59 @@ FAIL_TO_SAVE = """
   await until(() => document.querySelector("#notices"));
 """
 
+SHOW_THE_HELP = """
+  document.querySelector("[aria-label=Help]").click();
+  await until(() => document.querySelector("dialog[open]"));
+"""
 
-def check(run, selector, expected):
-    found = run(CONTRASTS % json.dumps(selector))
-    assert set(expected) <= {words for words, _ in found}, f"{expected} aren't all among {found}"
-    faint = [(words, round(contrast, 2)) for words, contrast in found if contrast < 4.5]
-    assert not faint, f"these can't be read: {faint}"
+SHOW_A_TOAST_IN_RACE = """
+  press("Close");
+  press("Race");
+  press("Long Reach");
+  press("Even Keel");
+  location.hash = "#cut-short";
+  await until(() => document.querySelector(".toast"));
+"""
+
+# Each goes on from the one before, and has to show these buttons among the rest.
+SCENES = [
+    ("", ["Row", "Practice", "In turn", "Swap sides", "Open Lake", "First Light"]),
+    (ASK_TO_RUB_OUT, ["Cancel", "Rub them out", "Restart", "Rub out", "Load", "Outcome"]),
+    (FAIL_TO_SAVE, ["Dismiss"]),
+    (SHOW_THE_HELP, ["Close"]),
+    (SHOW_A_TOAST_IN_RACE, ["Take the rival's rhythm", "×"]),
+    ('press("Row")', ["Pause"]),
+]
+
+
+def put_in_state(tab, root, state):
+    """Gives the state to every button at once, and to the log's rows, which light up round theirs."""
+    for node in tab.call("DOM.querySelectorAll", nodeId=root, selector="button:not(.rower), tr")["nodeIds"]:
+        tab.call("CSS.forcePseudoState", nodeId=node, forcedPseudoClasses=state)
+
+
+def faint_words(size, scheme):
+    with studio.open_page("#reach/fours/P/P/600", size=size) as run:
+        run.tab.call("Emulation.setEmulatedMedia", features=[{"name": "prefers-color-scheme", "value": scheme}])
+        run.tab.call("DOM.enable")
+        run.tab.call("CSS.enable")
+        root = run.tab.call("DOM.getDocument")["root"]["nodeId"]
+        for scene, expected in SCENES:
+            run(scene)
+            seen = set()
+            for state in STATES:
+                put_in_state(run.tab, root, state)
+                for words, contrast in run(CONTRASTS):
+                    seen.add(words)
+                    if contrast < 4.5:
+                        yield words, " ".join(state), round(contrast, 2)
+            assert seen >= set(expected), f"{expected} aren't all among {seen}"
 
 
 def main():
-    with studio.open_page("#reach/fours/P/P/600") as run:
-        run(ASK_TO_RUB_OUT)
-        check(run, "dialog button", ["Cancel", "Rub them out"])
-        run(FAIL_TO_SAVE)
-        check(run, "#notices button", ["Dismiss"])
+    for size, scheme in [((1366, 650), "light"), ((390, 844), "dark")]:
+        faint = sorted(set(faint_words(size, scheme)))
+        assert not faint, f"at {size}, these can't be read: {faint}"
     print("The buttons can be read.")
 
 
