@@ -44,8 +44,9 @@ body { color: var(--ink); background: none }
 .is-pull { --stroke: var(--pull) }
 .is-shout { --stroke: var(--shout) }
 
-/* Controls are ruled in ink, and the chosen one is picked out with a highlighter. */
-button:not(.primary, .ghost, .plain, .link, [role="tab"]), select {
+/* Controls are ruled in ink, and the chosen one is picked out with a highlighter. A button with pale
+   words keeps its own dark background. */
+button:not(.primary, .danger, .ghost, .plain, .link, [role="tab"], :where(#notices *)), select {
   border: 1px solid rgb(29 42 82 / 0.5);
   background-color: var(--paper);
   box-shadow: none;

@@ -5,6 +5,7 @@ p { margin: 0; line-height: 1.3; color: var(--pencil) }
 .home { font-weight: bold; color: var(--home) }
 mark { padding: 0 0.25rem; background: rgb(247 207 61 / 0.5); color: inherit }
 small { display: block; font-style: italic; line-height: 1; color: var(--pencil) }
+.link { color: var(--pull) }
 .standing { font-style: normal; color: var(--ink) }
 
 .numbered { display: flex; align-items: center; gap: 0.2rem }
