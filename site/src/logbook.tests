@@ -327,3 +327,40 @@ test "on a phone, the stamp is clear of Long Reach's finish and of seven numbers
     expect sheet.y <= stamp.y and not stamp.overlaps(tab.bounding_box(css(".chart")))
   }
 }
+
+fn race_of(water: Channel, plan: Rhythm, number: Int) -> Entry {
+  Entry { ..Entry(forecast(water, breath.as_rowed(plan, :race)), plan, mode: :race), number }
+}
+
+// Each number is on the chart, and touches no other, nor the finish, a buoy or the stamp.
+fn expect_seven_clear_numbers(tab: BrowserTab) {
+  (chart, discs) = (tab.bounding_box(css(".chart")), tab.bounding_boxes(css(".numbers circle")))
+  marks = tab.bounding_boxes(css(".finish, .stamp"))
+  expect discs.size == 7 and not marks.is_empty()
+  for i, disc in discs {
+    expect not marks.any(mark => mark.overlaps(disc))
+    expect not discs[..i].any(other => other.overlaps(disc))
+    expect chart.x <= disc.x <= chart.x + chart.width - disc.width
+    expect chart.y <= disc.y <= chart.y + chart.height - disc.height
+  }
+}
+
+test "with seven races home on Long Reach, their numbers leave the finish clear" {
+  set_time_limit(180s)
+  var full = Book {}
+  phrases = ["P", "P.", "PP.d", "P.Sd", "P.P.P.dd", "S", "Pd"]
+  full.pages[Channel.reach] =
+    List.filled_by(7, i => race_of(:reach, Rhythm(phrases[i], phrases[i]), i + 1))
+  tab = open_blank_tab()
+  tab.store(:local, "races", json.encode(full))
+  tab.visit("/#race/reach/threes/P.S/PS./480")
+  row_for(tab, 54)
+  tab.click("Pause")
+  wait(1s)
+  expect tab.texts(css(".stamp")) == ["Home in 54 won by 11"]
+  expect tab.texts(css(".numbers text")) == ["2", "3", "4", "5", "6", "7", "8"]
+  for (width, height) in [(390, 844), (1366, 650)] {
+    tab.resize(width, height)
+    expect_seven_clear_numbers(tab)
+  }
+}
