@@ -1,9 +1,11 @@
 import random
-import test_tabs { BrowserTab, css, open_blank_tab, wait }
+import test_tabs { BoundingBox, BrowserTab, css, open_blank_tab, wait }
 import ./breath
+import ./compass { Point, length }
 import ./helpers {
   NoSpeakers, any_rhythm, call_off, is_above_the_fold, lines, open_page, pulse_of, row_for,
 }
+import ./hull
 import ./rhythm { Rhythm, Rower, Side, Stroke }
 import ./rival
 import ./speakers { Speakers }
@@ -362,5 +364,54 @@ test "with seven races home on Long Reach, their numbers leave the finish clear"
   for (width, height) in [(390, 844), (1366, 650)] {
     tab.resize(width, height)
     expect_seven_clear_numbers(tab)
+  }
+}
+
+fn end_of(race: Entry) -> Point { hull.course(race.rowed)[race.rowed.size].at }
+
+// A race that gets home, runs aground or is called off within a boat and a half of the finish.
+fn any_race_near(finish: Point, water: Channel, number: Int, edit dice: random.Rng) -> Entry {
+  loop {
+    var plan = copy rival.rival_on(water)?.rhythm else panic("there's no rival")
+    for _ in 0..2 {
+      plan.give(
+        Rower { side: Side.all[dice.below(2)], seat: dice.below(48) },
+        Stroke.all[dice.below(4)],
+      )
+    }
+
+    var race = race_of(water, plan, number)
+    if dice.below(2) == 0 { race.rowed.truncate(race.rowed.size - dice.below(10)) }
+    if end_of(race).distance_squared(finish) < (length * 3 / 2).pow(2) { return race }
+  }
+}
+
+fn middle_of(box: BoundingBox) -> (F64, F64) { (box.x + box.width / 2.0, box.y + box.height / 2.0) }
+
+test "on every channel, numbers that crowd round the finish are clear of it, and near their lines" {
+  set_time_limit(180s)
+  water = each(Channel.reach, Channel.bend, Channel.hairpin, Channel.eel, Channel.corners)
+  finish = water.finish()?.from else panic("there's no finish")
+  var dice = random.new(u64(Int(water))), full = Book {}
+  tab = open_blank_tab()
+  tab.visit("/#race/{water.name}/fours/P/d/480")
+  for (width, height) in [(390, 844), (1366, 650), (340, 700), (1920, 1080)] {
+    crowd = List.filled_by(7, i => any_race_near(finish, water, 93 + i, edit dice))
+    full.pages[water] = crowd
+    tab.store(:local, "races", json.encode(full))
+    tab.resize(width, height)
+    wait(1s)
+    expect_seven_clear_numbers(tab)
+
+    // The buoys give the chart's scale.
+    [port, starboard] =
+      tab.bounding_boxes(css(".finish circle")).map(middle_of) else panic("no buoys")
+    scale = (port.0 - starboard.0).hypot(port.1 - starboard.1) / F64(2 * water.half_width)
+    for i, disc in tab.bounding_boxes(css(".numbers circle")) {
+      (end, (x, y)) = (end_of(crowd[i]), middle_of(disc))
+      across = (port.0 + starboard.0) / 2.0 + F64(end.x - finish.x) * scale - x
+      down = (port.1 + starboard.1) / 2.0 - F64(end.y - finish.y) * scale - y
+      expect across.hypot(down) < 4.0 * disc.width
+    }
   }
 }
