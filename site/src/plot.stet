@@ -1,6 +1,6 @@
 // Turns courses and channels into SVG. On the chart a boat is 100 long, and y runs down.
 import ./channel { Channel }
-import ./compass { Point, degree, length }
+import ./compass { Bounds, Point, degree, length }
 import ./hull { Hull }
 import ./rhythm { Pair, Side, Stroke }
 
@@ -59,22 +59,49 @@ fn Frame.has(self, point: Point) -> Bool {
   max((point.x - @center.x).abs(), (point.y - @center.y).abs()) <= @size / 2
 }
 
+fn Frame.to_chart(self, point: Point) -> Point {
+  Point { x: (point.x - @center.x) * 1000 / @size, y: (point.y - @center.y) * 1000 / @size }
+}
+
 // A trial's number belongs just beyond the bow, where its line ends or last leaves the frame.
 pub fn Frame.label_at(self, course: [Hull]) -> Point {
   end = course.last_where(hull => @has(hull.at)) else panic("every frame takes in the start")
   bow = end.at.moved(end.heading, length / 2)
-  seen = Point { x: (bow.x - @center.x) * 1000 / @size, y: (bow.y - @center.y) * 1000 / @size }
-  on_chart(seen.moved(end.heading, label_size / 2))
+  on_chart(@to_chart(bow).moved(end.heading, label_size / 2))
 }
 
-// The squares round a number's own, nearest first. Even in a corner, six others can't fill them
-// all.
+// This takes in a buoy's rim.
+const buoy_radius = length * 11 / 100
+
+// The part of the chart that the finish line and its buoys are drawn in.
+pub fn Frame.finish_of(self, water: Channel) -> Bounds? {
+  finish = try water.finish()
+  (left, right) = (
+    finish.from.moved(finish.heading - 90 * degree, water.half_width),
+    finish.from.moved(finish.heading + 90 * degree, water.half_width),
+  )
+
+  Bounds {
+    least: @to_chart(Point {
+      x: min(left.x, right.x) - buoy_radius,
+      y: min(left.y, right.y) - buoy_radius,
+    }),
+    most: @to_chart(Point {
+      x: max(left.x, right.x) + buoy_radius,
+      y: max(left.y, right.y) + buoy_radius,
+    }),
+  }
+}
+
+// The squares round a number's own, nearest first. Even in a corner, six others and the finish
+// can't fill them all.
 const nudges = List
-  .filled_by(81, i => Point { x: (i % 9 - 4) * label_size, y: (i / 9 - 4) * label_size })
+  .filled_by(121, i => Point { x: (i % 11 - 5) * label_size, y: (i / 11 - 5) * label_size })
   .sorted_by(nudge => nudge.distance_squared(Point {}))
 
-// Trials often end close together, so each number moves aside for the earlier ones.
-pub fn spread_out(labels: [Point]) -> List<Point> {
+// Trials often end close together, so each number moves aside for the earlier ones, and for the
+// finish.
+pub fn spread_out(labels: [Point], finish: Bounds?) -> List<Point> {
   // Every number is wholly on the chart.
   claim result.size == labels.size
   claim every label in result { max(label.x.abs(), label.y.abs()) + label_size / 2 <= 500 }
@@ -82,7 +109,9 @@ pub fn spread_out(labels: [Point]) -> List<Point> {
   var placed = List<Point>()
   for label in labels {
     spots = nudges.map(nudge => on_chart(Point { x: label.x + nudge.x, y: label.y + nudge.y }))
-    free = spots.first_where(spot => placed.all(other => are_apart(spot, other)))
+    free = spots.first_where(
+      spot => is_clear_of(spot, finish) and placed.all(other => are_apart(spot, other))
+    )
     placed.push(free else on_chart(label))
   }
 
@@ -91,6 +120,13 @@ pub fn spread_out(labels: [Point]) -> List<Point> {
 
 fn are_apart(label: Point, other: Point) -> Bool {
   max((label.x - other.x).abs(), (label.y - other.y).abs()) >= label_size
+}
+
+// A number with three digits is wider than its square.
+fn is_clear_of(label: Point, finish: Bounds?) -> Bool {
+  Bounds { least, most } = finish else return true
+  max(least.x - label.x, label.x - most.x) >= label_size * 2 / 3
+    or max(least.y - label.y, label.y - most.y) >= label_size / 2
 }
 
 const margin = length * 12 / 10

@@ -16,17 +16,30 @@ test "a frame fits the longer way, and takes in the start" {
   expect frame == Frame { center: Point { x: -length, y: 5 * length }, size: 1_240_000 }
 }
 
-test "seven numbers never overlap, even crowded at an edge or in a corner" (seed: u64) {
+test "seven numbers never overlap each other or the finish, even crowded at an edge or in a corner" (
+  seed: u64,
+  water: Channel,
+) {
+  // No chart shows the finish larger than this one.
+  finish =
+    frame_around(water.legs().map(leg => leg.from).filter(point => point.y >= 0)).finish_of(water)
   var dice = random.new(seed)
   (x, y, reach) = (dice.below(3) * 460 - 460, dice.below(3) * 460 - 460, 1 + dice.below(200))
-  labels = spread_out(List.filled_by(7, _ => {
-    on_chart(Point { x: x + dice.below(2 * reach) - reach, y: y + dice.below(2 * reach) - reach })
-  }))
+  labels = spread_out(
+    List.filled_by(7, _ => {
+      on_chart(Point { x: x + dice.below(2 * reach) - reach, y: y + dice.below(2 * reach) - reach })
+    }),
+    finish,
+  )
 
   for i, label in labels {
     expect labels[..i].all(
       other => (other.x - label.x).abs() >= 60 or (other.y - label.y).abs() >= 60
     )
+
+    if finish is some(Bounds { least, most }) {
+      expect not (least.x - 30 < label.x < most.x + 30 and least.y - 30 < label.y < most.y + 30)
+    }
   }
 }
 
