@@ -114,7 +114,8 @@ view Pencil(trial: Entry) {
 
 // The numbers lie over everything, even the stamp, so they have to follow the zoom by themselves.
 view Numbers(zoom: Zoom) {
-  live labels = plot.spread_out(@courses.map(course => @frame.label_at(course)), @frame.finish_of(player.water))
+  live labels =
+    plot.spread_out(@courses.map(course => @frame.label_at(course)), @frame.finish_of(player.water))
 
   <svg
     class="numbers"

@@ -47,7 +47,9 @@ fn add(edit kept: List<Spare>, plan: Rhythm, owner: DraftId?) {
     kept.any(spare => spare.plan == earlier.plan) or (i == 0 and old kept.size > 100)
   }
 
-  // No draft comes to own a spare that was there before it.
+  // No draft comes to own a spare that was there before it, and what's just been kept is no
+  // other's.
+  claim if kept.last() is some(last) { last.owner is none or last.owner == owner }
   claim every spare in kept {
     spare.owner is none or (old kept).has(spare) or (old kept).all(it => it.plan != spare.plan)
   }
