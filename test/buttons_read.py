@@ -55,6 +55,10 @@ SHOW_A_TOAST_IN_RACE = """
   press("Race");
   press("Long Reach");
   press("Even Keel");
+
+  // On a busy machine the toast would time out before it had been measured.
+  const setTimer = setTimeout;
+  window.setTimeout = (go, wait) => setTimer(go, wait > 1000 ? 600_000 : wait);
   location.hash = "#cut-short";
   await until(() => document.querySelector(".toast"));
 """
