@@ -1,5 +1,6 @@
 import test_tabs { BrowserTab, css, open_tab }
-import ./helpers { marks, rower_at }
+import ./helpers { marks, rhythm_on, rower_at }
+import ./rhythm { Rhythm }
 
 with test_tabs
 
@@ -37,6 +38,29 @@ test "a drag paints along one side, and is undone in one step" {
   expect marks(tab, "left", 8) == "Pdddddd." and marks(tab, "right", 8) == "P.d.P..d"
   tab.click("Undo")
   expect marks(tab, "left", 8) == "P..dP.d." and tab.is_disabled("Undo")
+}
+
+test "a drag is repeated down the boat, and is still undone in one step" {
+  tab = open_tab("/#lake/fours/././408")
+  tab.click("deep pull")
+  tab.type("Repeat edits", "Edit every 8th")
+  tab.drag(rower_at("left", 10), rower_at("left", 12))
+  expect rhythm_on(tab) == Rhythm(".PPP....", ".")
+  expect tab.is_visible("Each loop goes 2.70 lengths and turns 108° right.")
+  tab.click("Undo")
+  expect rhythm_on(tab) == Rhythm(".", ".")
+}
+
+test "a drag whose first rowers don't change is undone in one step too" {
+  tab = open_tab("/")
+  tab.click("rest")
+  tab.hover(rower_at("left", 2))
+  tab.pointer_down()
+  for seat in 3..=7 { tab.hover(rower_at("left", seat)) }
+  tab.pointer_up()
+  expect marks(tab, "left", 9) == "P.......P"
+  tab.click("Undo")
+  expect marks(tab, "left", 9) == "P..dP.d.P" and tab.is_disabled("Undo")
 }
 
 test "a drag that's let go off the boat is over" {

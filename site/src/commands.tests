@@ -1,5 +1,6 @@
-import test_tabs { css, role, wait }
-import ./helpers { NoSpeakers, marks, open_page, pulse_of, row_for, rower_at, step }
+import test_tabs { BrowserTab, css, role, wait }
+import ./helpers { NoSpeakers, marks, open_page, pulse_of, rhythm_on, row_for, rower_at, step }
+import ./rhythm { Rhythm }
 import ./speakers { Speakers }
 
 with test_tabs, Speakers = NoSpeakers {}
@@ -21,6 +22,20 @@ test "Space rows without clicking the rower that has the focus, even if it's hel
   tab.key_up("space")
   wait(step * 5 / 2)
   expect pulse_of(tab) == "rower-left-3" and marks(tab, "left", 2) == "Pd"
+}
+
+fn hold_through_three_repeats(tab: BrowserTab, key: Str) {
+  tab.key_down(key)
+  for _ in 0..3 { tab.key_repeat(key) }
+  tab.key_up(key)
+}
+
+test "a held X swaps once, and a held ] goes on shifting" {
+  tab = open_page(address: "/#lake/fours/P...../d...../408")
+  hold_through_three_repeats(tab, "x")
+  expect rhythm_on(tab) == Rhythm("d.....", "P.....")
+  hold_through_three_repeats(tab, "]")
+  expect rhythm_on(tab) == Rhythm("....d.", "....P.")
 }
 
 test "the shortcuts do what the help says" {

@@ -159,6 +159,30 @@ test "a link that's been cut short changes nothing, and says so" {
   expect tab.is_visible("That link's rhythm couldn't be read.") and marks(tab, "left", 4) == "P..d"
 }
 
+test "a link with a pace beyond the slider's ends is refused" {
+  tab = open_tab("/#reach/fours/P/P/{each(239, 601)}")
+  expect tab.is_visible("That link's rhythm couldn't be read.")
+  expect tab.texts(css(".notes h2")) == ["Coconut Bend"]
+    and rhythm_on(tab) == inventions.first_light
+}
+
+test "a link may have any pace from one end of the slider to the other" {
+  (pace, thumps) = each((240, 60), (251, 62), (600, 150))
+  tab = open_tab("/#reach/fours/P/P/{pace}")
+  expect tab.texts(css(".notes h2")) == ["Long Reach"]
+    and tab.is_visible("{thumps} thumps a minute")
+}
+
+test "Undo takes back a link's rhythm, but not its channel, its mode or its pace" {
+  tab = open_tab("/#lake/fours/PS.d/d.SP/408")
+  tab.visit("/#race/eel/threes/P.S/PS./600")
+  expect tab.is_visible("200 thumps a minute")
+  tab.click("Undo")
+  expect rhythm_on(tab) == Rhythm("PS.d", "d.SP", meter: :fours)
+  expect mode_on(tab) == ["Race"] and tab.texts(css(".notes h2")) == ["The Eel"]
+  expect tab.is_visible("150 thumps a minute")
+}
+
 test "editing goes on when nothing can be saved" {
   tab = open_page()
   tab.set_storage_full(true)
@@ -224,6 +248,36 @@ test "a link's rhythm that's left by Undo is kept for the next visit" {
   tab.click("Undo")
   tab.reload()
   expect undo_all(tab) == [first_link, second_link]
+}
+
+test "neither an invention nor an empty boat is kept" {
+  tab = open_tab("/#lake/fours/PS.d/d.SP/408")
+  for control in ["Even Keel", "Clear the boat"] { tab.click(control) }
+  tab.visit("/#lake/fours/P.../..P./408")
+  tab.reload()
+  expect undo_all(tab) == [second_link, first_link]
+}
+
+// What's stored under a key, with a # for each id, since those are random.
+fn stored_without_ids(tab: BrowserTab, key: Str) -> Text {
+  (tab.stored(:local, key) else "").split_text(`"owner":`)
+    .list()
+    .map(piece => piece[piece.bytes.skip(0, ascii_set("0123456789"))..])
+    .join(`"owner":#`)
+}
+
+test "the setup and the spares are stored as older pages stored them" {
+  tab = open_tab("/#lake/fours/PS.d/d.SP/408")
+  tab.visit("/#left-high/race/eel/fours/P.../..P./300")
+  setup = `{"water":"eel","plan":`
+    + json.encode(second_link)
+    + `,"pace":300,"mode":"race","voices":"left_high"`
+  expect stored_without_ids(tab, "setup") == setup + `,"owner":#}`
+  expect stored_without_ids(tab, "spares")
+    == "[" + json.encode(first_link).replace("}", `,"owner":#}]`)
+
+  tab.reload()
+  expect tab.stored(:local, "setup") == setup + "}"
 }
 
 type Move = compose | link | invention | clear | channel | reload | reload_and_undo

@@ -1,9 +1,10 @@
 import random
-import test_tabs { css, open_blank_tab, wait }
+import test_tabs { BrowserTab, becomes_true, css, open_blank_tab, wait }
 import ./helpers {
   NoSpeakers, any_rhythm, call_off, lines, link_to, marks, open_page, points_of, rhythm_on, row_for,
   rower_at, step,
 }
+import ./rhythm { Rhythm }
 import ./speakers { Speakers }
 
 with test_tabs, Speakers = NoSpeakers {}
@@ -170,6 +171,43 @@ test "rubbing out asks first, and leaves the other channels alone" {
   expect tab.count(css(".pencil")) == 0
   tab.click("Open Lake")
   expect tab.count(css(".pencil")) == 1
+}
+
+// Both sides row the phrase, in Practice on Long Reach.
+fn row_home(tab: BrowserTab, phrase: Str) {
+  tab.visit(link_to(:reach, Rhythm(phrase, phrase)))
+  tab.click("Row")
+  expect becomes_true(10s, () => tab.is_visible(css(".stamp.home")))
+  call_off(tab)
+}
+
+fn open_three_home() -> BrowserTab {
+  tab = open_page()
+  for phrase in ["P.", "P", "S"] { row_home(tab, phrase) }
+  tab
+}
+
+test "sorting the log by steps keeps the best, and each Load, with its own trial" {
+  set_time_limit(120s)
+  tab = open_three_home()
+  expect lines(tab) == ["3 home 46 Load", "2 home best 32 Load", "1 home 60 Load"]
+  tab.click("Steps")
+  expect lines(tab) == ["2 home best 32 Load", "3 home 46 Load", "1 home 60 Load"]
+  tab.click(css(".log tbody tr:first-child .link"))
+  expect rhythm_on(tab) == Rhythm("P", "P")
+}
+
+test "after a rubbing out, the numbers and the best go by the trials that are left" {
+  set_time_limit(120s)
+  tab = open_three_home()
+  for control in ["Pin trial 1", "Rub out", "Rub them out"] { tab.click(control) }
+  expect lines(tab) == ["1 home best pinned 60 Load"]
+  row_home(tab, "S")
+  expect lines(tab) == ["2 home best 46 Load", "1 home pinned 60 Load"]
+
+  for control in ["Pin trial 1", "Rub out", "Rub them out"] { tab.click(control) }
+  row_home(tab, "P")
+  expect lines(tab) == ["1 home best 32 Load"]
 }
 
 test "two tabs that row at the same time share one book" {

@@ -1,8 +1,9 @@
-import test_tabs { css }
-import ./helpers { marks, open_page, points_of, rhythm_on, rower_at }
+import test_tabs { css, open_tab, wait }
+import ./helpers { NoSpeakers, marks, open_page, points_of, rhythm_on, rower_at }
 import ./rhythm { Rhythm }
+import ./speakers { Speakers }
 
-with test_tabs
+with test_tabs, Speakers = NoSpeakers {}
 
 // The left has 9 pulls, 9 dips and 3 shouts, and the right has three more dips.
 test "the notes follow the rhythm" {
@@ -66,4 +67,19 @@ test "the rival's rhythm can be taken, thump and all, and Undo brings mine back"
 test "the forecast says how a race would come out" {
   tab = open_page(address: "/#race/reach/fours/P.Sd/P.Sd/480")
   expect tab.is_visible("This one gets home, in 64 steps: won by 1.")
+}
+
+// README.md gives this to a newcomer, so change the two together.
+test "one click takes a first visit's boat home" {
+  set_time_limit(120s)
+  tab = open_tab("/")
+  expect tab.is_visible("This one hits the right bank in loop 2, at seat 6.")
+  tab.click("shout")
+  tab.type("Repeat edits", "Edit every 16th")
+  tab.click(rower_at("right", 2))
+  expect marks(tab, "right", 48) == "PSd.P..dP.d.S.d.".repeat(3)
+  expect tab.is_visible("This one gets home, in 109 steps.")
+  tab.click("Row")
+  wait(17s)
+  expect tab.texts(css(".stamp")) == ["Home in 109"]
 }
