@@ -39,8 +39,8 @@ pub fn press(key: KeyEvent) {
     :swap => score.swap_sides()
     :to_bow => score.shift_to_bow()
     :to_stern => score.shift_to_stern()
-    :undo => score.undo_edit()
-    :redo => score.redo_edit()
+    :undo => score.undo_step()
+    :redo => score.redo_step()
     :help => show_help()
   }
 }

@@ -305,10 +305,10 @@ test "whatever two tabs do, the next visit can get back every rhythm that was co
     tab = tabs[dice.below(2)]
     move = if dice.below(3) == 0 { Move.compose } else { Move.all[dice.below(Move.all.size)] }
 
-    // An edit takes the place of the draft that it was made from.
+    // An edit takes the place of the rhythm that it was made from.
     if move == :compose {
-      draft = rhythm_on(tab)
-      composed.retain(plan => plan != draft)
+      before = rhythm_on(tab)
+      composed.retain(plan => plan != before)
     }
 
     make(move, tab, edit dice)

@@ -56,7 +56,7 @@ fn pin_or_unpin(trial: Entry) {
 }
 
 pub fn load(trial: Entry) {
-  score.switch_to(trial.rhythm)
+  score.replace_rhythm(trial.rhythm)
   player.restart()
 }
 

@@ -31,7 +31,7 @@ pub view Notes() {
     if player.rival is some(rival) {
       <div class="rival">
         <p>"The rival gets home in {rival.steps} steps, with an invented rhythm."</p>
-        <button class="small" on.click={score.switch_to(rival.rhythm)}>
+        <button class="small" on.click={score.replace_rhythm(rival.rhythm)}>
           "Take the rival's rhythm"
         </button>
       </div>
@@ -61,7 +61,7 @@ view Sketch(invention: Invention) {
   <button
     class="ghost"
     aria-pressed={score.plan == invention.rhythm}
-    on.click={score.switch_to(invention.rhythm)}
+    on.click={score.replace_rhythm(invention.rhythm)}
   >
     <svg viewBox={@frame.view_box()} aria-hidden="true"><path d={plot.track(@hulls)}/></svg>
     {invention.name}

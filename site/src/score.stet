@@ -1,25 +1,21 @@
 // The rhythm that's being written, the voices that it's heard in, and every way to change them.
+// Each change is a step for Undo: either an edit, or a whole rhythm in place of this one.
 import extra/undo
 import ./inventions
+import ./keeping
+import ./origin { Origin }
 import ./rhythm { Meter, Rhythm, Rower, Seat, Spacing, Stroke, seat_count }
-import ./spares { DraftId }
 import ./voices { Voices }
 
 pub var plan = inventions.first_light
 pub var voices = Voices.alike
-
-// How a rhythm came to the boat. One that isn't an edit came whole, as a link's does.
-pub data Origin { id: DraftId, is_edit: Bool }
-
-fn Origin.new(is_edit: Bool) -> Origin { Origin { id: spares.new_id(), is_edit } }
-
 pub var origin = Origin(is_edit: false)
 
 // What Undo brings back.
-pub data Draft { plan: Rhythm, voices: Voices, origin: Origin }
+pub data Snapshot { plan: Rhythm, voices: Voices, origin: Origin }
 
-pub var history = undo.History<Draft>.new()
-live draft = Draft { plan: @plan, voices: @voices, origin: @origin }
+pub var history = undo.History<Snapshot>.new()
+live snapshot = Snapshot { plan: @plan, voices: @voices, origin: @origin }
 
 // With no brush, a click takes a rower on to the next stroke.
 pub var brush: Stroke? = none
@@ -35,42 +31,50 @@ pub fn set_spacing(chosen: Spacing) { @spacing = chosen }
 
 // Takes up the rhythm from an earlier visit. Undo goes back from there through the spares.
 pub fn resume(take last: Rhythm, heard_in: Voices) {
-  for spare in spares.behind(last) {
-    @history.record(Draft { plan: spare, voices: heard_in, origin: Origin(is_edit: false) })
+  for spare in keeping.spares_behind(last) {
+    @history.record(Snapshot { plan: spare, voices: heard_in, origin: Origin(is_edit: false) })
   }
 
   @plan = last
   @voices = heard_in
 }
 
-// Puts a whole other rhythm on the boat, and keeps the one that was there.
-pub fn switch_to(take next: Rhythm) { switch_with_voices(next, @voices) }
-
-// A link brings its own voices, and one Undo takes back both.
-pub fn switch_with_voices(take next: Rhythm, chosen: Voices) {
-  change(next, chosen, is_edit: false)
+// Puts a whole other rhythm on the boat. A link brings its own voices, and one Undo takes back
+// both.
+pub fn replace_rhythm(take next: Rhythm, heard_in: Voices? = none) {
+  add_step(next, heard_in else @voices, is_edit: false)
 }
 
-fn write(take next: Rhythm) { change(next, @voices) }
+fn edit_rhythm(take next: Rhythm, heard_in: Voices? = none) {
+  add_step(next, heard_in else @voices, is_edit: true)
+}
 
-// Makes a change as one step that can be undone.
-fn change(take next: Rhythm, chosen: Voices, is_edit: Bool = true) {
+fn add_step(take next: Rhythm, heard_in: Voices, is_edit: Bool) {
   @drag = none
-  if next == @plan and chosen == @voices { return }
-  @history.record(@draft)
-  go_on_to(Draft {
-    origin: if next == @plan { @origin } else { Origin(is_edit) },
-    plan: next,
-    voices: chosen,
-  })
+  if next == @plan and heard_in == @voices { return }
+  @history.record(@snapshot)
+  next_origin = if next == @plan { @origin } else { Origin(is_edit) }
+  keeping.before_step(@plan, from: @origin, to: next_origin)
+  show(Snapshot { plan: next, voices: heard_in, origin: next_origin })
 }
 
-fn go_on_to(take next: Draft) {
-  if next.origin != @origin and not next.origin.is_edit { spares.keep(@plan, @origin.id) }
-  take_up(next)
+pub fn undo_step() {
+  @drag = none
+  var earlier = @snapshot
+  @history.undo(edit earlier)
+  keeping.before_undo(@plan, from: @origin, to: earlier.origin)
+  show(earlier)
 }
 
-fn take_up(take next: Draft) {
+pub fn redo_step() {
+  @drag = none
+  var later = @snapshot
+  @history.redo(edit later)
+  keeping.before_step(@plan, from: @origin, to: later.origin)
+  show(later)
+}
+
+fn show(take next: Snapshot) {
   @voices = next.voices
   @origin = next.origin
   if next.plan != @plan { @plan = next.plan }
@@ -79,7 +83,7 @@ fn take_up(take next: Draft) {
 pub fn give(rower: Rower, stroke: Stroke) {
   var next = @plan
   next.give(rower, stroke, spacing: @spacing)
-  write(next)
+  edit_rhythm(next)
 }
 
 // A brush rests a rower who already has its stroke, so that a second click takes back the first.
@@ -103,7 +107,9 @@ pub fn drag_to(seat: Seat) {
     next.give(Rower { ..at, seat: passed }, stroke, spacing: @spacing)
   }
 
-  if @plan == before { write(next) } else { @plan = next }
+  // The first rower that a drag changes makes its step. The rest join that step, so that one Undo
+  // takes back them all.
+  if @plan == before { edit_rhythm(next) } else { @plan = next }
   @drag = Drag { at: Rower { ..at, seat }, stroke, before }
 }
 
@@ -115,30 +121,10 @@ task end_drags {
 }
 
 // The high voice crosses with its strokes, or the swap wouldn't mirror the sound.
-pub fn swap_sides() { change(@plan.swapped(), @voices.swapped()) }
+pub fn swap_sides() { edit_rhythm(@plan.swapped(), heard_in: @voices.swapped()) }
 
-pub fn set_voices(chosen: Voices) { change(@plan, chosen) }
-pub fn shift_to_bow() { write(@plan.shifted(seat_count - 1)) }
-pub fn shift_to_stern() { write(@plan.shifted(1)) }
-pub fn clear() { switch_to(@plan.cleared()) }
-pub fn set_meter(meter: Meter) { write(Rhythm { ..@plan, meter }) }
-
-pub fn undo_edit() {
-  @drag = none
-  var earlier = @draft
-  @history.undo(edit earlier)
-
-  // An edit may have become a spare, if something took its place in the meantime.
-  if earlier.origin != @origin {
-    if @origin.is_edit { spares.take_back(@origin.id) } else { spares.keep(@plan, @origin.id) }
-  }
-
-  take_up(earlier)
-}
-
-pub fn redo_edit() {
-  @drag = none
-  var later = @draft
-  @history.redo(edit later)
-  go_on_to(later)
-}
+pub fn set_voices(chosen: Voices) { edit_rhythm(@plan, heard_in: chosen) }
+pub fn shift_to_bow() { edit_rhythm(@plan.shifted(seat_count - 1)) }
+pub fn shift_to_stern() { edit_rhythm(@plan.shifted(1)) }
+pub fn clear() { replace_rhythm(@plan.cleared()) }
+pub fn set_meter(meter: Meter) { edit_rhythm(Rhythm { ..@plan, meter }) }

@@ -4,7 +4,6 @@ import ./breath { Mode }
 import ./channel { Channel }
 import ./pulse { Pace }
 import ./rhythm { Meter, Rhythm, write_row }
-import ./spares { DraftId }
 import ./voices { Voices }
 
 pub data Setup {
@@ -13,8 +12,6 @@ pub data Setup {
   pace: Pace,
   mode: Mode = :practice,
   voices: Voices = :alike,
-  // The one draft that has this rhythm, until another visit opens with it. A link leaves it out.
-  owner: DraftId? = none,
 }
 
 pub Setup is Json

@@ -1,10 +1,10 @@
 // The tools for writing a rhythm, in a row below the boat.
 import icons { Icon }
 import ./commands
-import ./keeping
 import ./rhythm { Meter, Stroke, seat_count }
 import ./rower { Mark }
 import ./score
+import ./visit
 import ./voices { Voices }
 
 pub view Toolbar() {
@@ -27,13 +27,13 @@ pub view Toolbar() {
       <Tool label="Clear the boat" disabled={score.plan.is_silent()} on.click={score.clear()}>
         <Icon name={icons.eraser}/>
       </Tool>
-      <Tool label="Undo" disabled={not score.history.can_undo()} on.click={score.undo_edit()}>
+      <Tool label="Undo" disabled={not score.history.can_undo()} on.click={score.undo_step()}>
         <Icon name={icons.undo_2}/>
       </Tool>
-      <Tool label="Redo" disabled={not score.history.can_redo()} on.click={score.redo_edit()}>
+      <Tool label="Redo" disabled={not score.history.can_redo()} on.click={score.redo_step()}>
         <Icon name={icons.redo_2}/>
       </Tool>
-      <Tool label="Copy a link" on.click={keeping.copy_link()}><Icon name={icons.link}/></Tool>
+      <Tool label="Copy a link" on.click={visit.copy_link()}><Icon name={icons.link}/></Tool>
       <Tool label="Help" on.click={commands.show_help()}>
         <Icon name={icons.circle_question_mark}/>
       </Tool>
