@@ -8,6 +8,7 @@ import ./logbook
 import ./margin { Margin }
 import ./player
 import ./speakers { BrowserSpeakers, Speakers }
+import ./timekeeper
 import ./toolbar { Toolbar }
 import ./transport { Modes, Transport }
 
@@ -15,6 +16,9 @@ with Speakers = BrowserSpeakers {}
 
 // A restart is all that can break the beat, and no rower, tool or invention causes one.
 claim never uses player.restart except [Transport, commands.press, log.load, player.choose]
+
+// Only the sequencer's own beats move the hull.
+claim never uses player.follow except [timekeeper.keep_time]
 
 // Trials are only rubbed out once the person has agreed.
 claim before logbook.rub_out(_, _) { dialog.confirm returned true }
@@ -31,7 +35,7 @@ view Page() {
       <Modes/>
       <Transport/>
     </header>
-    if player.silence is some(silence) {
+    if timekeeper.silence is some(silence) {
       <p class="alert warning" role="alert">{silence.warning}</p>
     }
     <Boat/>

@@ -4,6 +4,7 @@ import widgets/shortcuts { Command }
 import ./player
 import ./remarks
 import ./score
+import ./timekeeper
 
 type Id = play | restart | swap | to_bow | to_stern | undo | redo | help
 
@@ -34,7 +35,7 @@ pub fn press(key: KeyEvent) {
   heard = KeyEvent { ..key, in_text_field: is_for_a_field(key) }
   match @listener.press(heard, @commands) else return {
     :play | :restart | :swap if key.repeat => {}
-    :play => player.play_or_pause()
+    :play => timekeeper.play_or_pause()
     :restart => player.restart()
     :swap => score.swap_sides()
     :to_bow => score.shift_to_bow()

@@ -1,5 +1,6 @@
 import test_tabs { BrowserTab, css, wait }
 import ./helpers { NoSpeakers, lines, open_page, points_of, pulse_of, row_for, rower_at, step }
+import ./speakers { Speakers }
 
 with test_tabs, Speakers = NoSpeakers {}
 

@@ -3,6 +3,7 @@ import icons { Icon }
 import ./breath { Mode }
 import ./player
 import ./score
+import ./timekeeper
 
 pub view Modes() {
   <div class="modes" role="group" aria-label="Practice or race">
@@ -38,8 +39,8 @@ pub view Transport() {
     <button disabled={player.run.rowed.is_empty()} on.click={player.restart()}>
       <Icon name={icons.skip_back}/>"Restart"
     </button>
-    <button class="primary go" on.click={player.play_or_pause()}>
-      if player.is_playing {
+    <button class="primary go" on.click={timekeeper.play_or_pause()}>
+      if timekeeper.is_playing {
         <Icon name={icons.pause}/>"Pause"
       } else {
         <Icon name={icons.play}/>"Row"
