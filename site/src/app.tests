@@ -1,5 +1,5 @@
-import test_tabs { css, open_blank_tab, open_tab }
-import ./helpers { NoSpeakers, is_above_the_fold, marks, row_for, rower_at }
+import test_tabs { css, open_tab }
+import ./helpers { NoSpeakers, is_above_the_fold, is_inside, marks, open_phone, row_for, rower_at }
 
 with test_tabs, Speakers = NoSpeakers {}
 
@@ -13,10 +13,7 @@ test "the page fits its window" {
 
 test "on a phone the boat runs down the page, and the chart stays in view" {
   set_time_limit(120s)
-  tab = open_blank_tab()
-  tab.add_touch_screen()
-  tab.resize(390, 800)
-  tab.visit("/")
+  tab = open_phone()
   tab.tap(rower_at("left", 34))
   expect marks(tab, "left", 36).ends_with("Pd.d")
   expect tab.bounding_box(rower_at("left", 34)).x < tab.bounding_box(rower_at("right", 34)).x
@@ -102,16 +99,14 @@ test "the boat and the chart fit a middling window, where the tools take two row
 
 test "on a phone, the choice of voices and the high side's caption can be read" {
   set_time_limit(120s)
-  tab = open_blank_tab()
-  tab.add_touch_screen()
-  tab.visit("/")
+  tab = open_phone()
   for width in [340, 390, 430, 667] {
     tab.resize(width, 800)
     for title in ["Left side high", "Right side high"] {
       tab.type("Voices", title)
       (words, berth) = (tab.bounding_box(css(".caption strong")), tab.bounding_box(css(".berth")))
       expect tab.is_visible("high voice") and words.width > words.height
-      expect berth.x <= words.x <= berth.x + berth.width - words.width
+      expect is_inside(words, berth)
       expect (words.x < berth.x + berth.width / 2.0) == (title == "Left side high")
       expect tab.bounding_box("Voices").width > 130.0
         and not tab.overflows_horizontally(css("html"))

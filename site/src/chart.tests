@@ -1,5 +1,7 @@
 import test_tabs { BrowserTab, css, wait }
-import ./helpers { NoSpeakers, call_off, open_page, points_of, pulse_of, row_for, rower_at, step }
+import ./helpers {
+  NoSpeakers, call_off, is_inside, open_page, points_of, pulse_of, row_for, rower_at, step,
+}
 import ./speakers { Speakers }
 
 with test_tabs, Speakers = NoSpeakers {}
@@ -97,9 +99,7 @@ fn framing(tab: BrowserTab) -> Text? { tab.attribute(css(".world"), "style") }
 
 fn is_on_the_chart(tab: BrowserTab, selector: Str) -> Bool {
   wait(1s)
-  (chart, box) = (tab.bounding_box(css(".chart")), tab.bounding_box(css(selector)))
-  chart.x <= box.x <= chart.x + chart.width - box.width
-    and chart.y <= box.y <= chart.y + chart.height - box.height
+  is_inside(tab.bounding_box(css(selector)), tab.bounding_box(css(".chart")))
 }
 
 test "a long pencil line only shrinks the lake while it's picked out" {

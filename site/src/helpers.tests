@@ -1,11 +1,15 @@
-// Ways for the page tests to find things, and to read them back.
+// Ways for the page tests to open the page, to find things, and to read them back.
 import browser
+import json
 import random
-import test_tabs { BrowserTab, css, open_tab, wait }
+import test_tabs { BoundingBox, BrowserTab, css, open_blank_tab, open_tab, wait }
+import ./breath { Mode }
 import ./channel { Channel }
+import ./entry { Entry }
 import ./rhythm { Meter, Rhythm, Stroke }
 import ./setup { Setup }
 import ./speakers { Speakers }
+import ./trial { forecast }
 
 // A test's audio thread stands still, so the tests row without sound, on the same sequencer.
 pub data NoSpeakers {}
@@ -21,6 +25,43 @@ pub fn open_page(address: Str = "/") -> BrowserTab {
   tab = open_tab(address)
   tab.type("Pace", "480")
   tab
+}
+
+fn open_blank_phone() -> BrowserTab {
+  tab = open_blank_tab()
+  tab.add_touch_screen()
+  tab.resize(390, 800)
+  tab
+}
+
+pub fn open_phone() -> BrowserTab {
+  tab = open_blank_phone()
+  tab.visit("/")
+  tab
+}
+
+// Stores these channels' logs in place of all that the mode has, as another tab might.
+pub fn store_logs(tab: BrowserTab, mode: Mode, logs: List<(Channel, List<Entry>)>) {
+  key = if mode == :race { "races" } else { "logbook" }
+  tab.store(:local, key, `{"pages":` + json.encode(Map.of(logs, log => log)) + "}")
+}
+
+// Opens the page in a browser that already has these logs.
+pub fn open_with(
+  mode: Mode,
+  logs: List<(Channel, List<Entry>)>,
+  address: Str = "/",
+  is_phone: Bool = false,
+) -> BrowserTab {
+  tab = if is_phone { open_blank_phone() } else { open_blank_tab() }
+  store_logs(tab, mode, logs)
+  tab.visit(address)
+  tab
+}
+
+// The entry for a race that's rowed untouched.
+pub fn race_of(water: Channel, plan: Rhythm, number: Int) -> Entry {
+  Entry { ..Entry(forecast(water, breath.as_rowed(plan, :race)), plan, mode: :race), number }
 }
 
 // Presses Row, and waits until halfway through the last of these steps.
@@ -60,11 +101,16 @@ pub fn marks(tab: BrowserTab, side: Str, seats: Int) -> Text {
 // The rows of the log, from the newest down.
 pub fn lines(tab: BrowserTab) -> List<Text> { tab.texts(css(".log tbody tr")) }
 
+// Copies a link, and returns what follows its #.
+pub fn copy_code(tab: BrowserTab) -> Text {
+  tab.click("Copy a link")
+  link = tab.copied() else panic("no link was copied")
+  link.cut('#').1 else panic("the link has no code")
+}
+
 // Copying a link is much quicker than reading every rower.
 pub fn rhythm_on(tab: BrowserTab) -> Rhythm {
-  tab.click("Copy a link")
-  (_, code) = (tab.copied() else "").cut('#')
-  Setup.read(code else "")?.plan else panic("no link was copied")
+  Setup.read(copy_code(tab))?.plan else panic("the link can't be read")
 }
 
 pub fn link_to(water: Channel, plan: Rhythm) -> Text {
@@ -89,6 +135,11 @@ pub fn corners_of(path: Str) -> List<(F64, F64)> {
     (x, y) = point.cut(' ')
     (x.to_float() else panic("no x"), y?.to_float() else panic("no y"))
   })
+}
+
+pub fn is_inside(box: BoundingBox, outer: BoundingBox) -> Bool {
+  outer.x <= box.x <= outer.x + outer.width - box.width
+    and outer.y <= box.y <= outer.y + outer.height - box.height
 }
 
 pub fn is_above_the_fold(tab: BrowserTab, selector: Str, height: Int) -> Bool {

@@ -2,7 +2,7 @@ import json
 import random
 import test_tabs { BrowserTab, css, open_blank_tab, open_tab }
 import ./helpers {
-  any_rhythm, link_to, marks, open_page, points_of, rhythm_on, rower_at, voices_on,
+  any_rhythm, copy_code, link_to, marks, open_page, points_of, rhythm_on, rower_at, voices_on,
 }
 import ./inventions
 import ./rhythm { Rhythm }
@@ -22,9 +22,7 @@ test "a link gives a friend the same course" {
   tab = open_page()
   tab.click("Bank to Bank")
   tab.click("Open Lake")
-  tab.click("Copy a link")
-  (_, code) = (tab.copied() else "").cut('#')
-  friend = open_tab("/#{code else ""}", browser: "friend")
+  friend = open_tab("/#{copy_code(tab)}", browser: "friend")
   expect points_of(friend, ".forecast .judged") == points_of(tab, ".forecast .judged")
   expect friend.is_visible("160 thumps a minute")
 }
@@ -52,9 +50,8 @@ test "what was saved before there were races opens in Practice" {
 
 test "a race travels in a link, and an old link opens in Practice" {
   tab = open_page(address: "/#reach/threes/P.S/PS./480")
-  for control in ["Race", "Copy a link"] { tab.click(control) }
-  (_, code) = (tab.copied() else "").cut('#')
-  friend = open_tab("/#{code else ""}", browser: "friend")
+  tab.click("Race")
+  friend = open_tab("/#{copy_code(tab)}", browser: "friend")
   expect mode_on(friend) == ["Race"] and friend.texts(css(".notes h2")) == ["Long Reach"]
   expect rhythm_on(friend) == Rhythm("P.S", "PS.", meter: :threes)
 
@@ -97,9 +94,7 @@ test "the voices outlast Clear, an invention, an old trial, the rival's rhythm a
 test "the voices travel in a link, and an old link has them alike until it's undone" {
   tab = open_page(address: "/#lake/fours/P.../..P./480")
   tab.type("Voices", "Right side high")
-  tab.click("Copy a link")
-  (_, code) = (tab.copied() else "").cut('#')
-  friend = open_tab("/#{code else ""}", browser: "friend")
+  friend = open_tab("/#{copy_code(tab)}", browser: "friend")
   expect voices_on(friend) == "right_high" and rhythm_on(friend) == Rhythm("P...", "..P.")
 
   friend.visit("/#race/bend/fours/P.../P..d/408")
@@ -280,9 +275,11 @@ test "the setup and the spares are stored as older pages stored them" {
   expect tab.stored(:local, "setup") == setup + "}"
 }
 
+// There are two random walkers, since they look for different faults. Moves make rhythms that are
+// hardly ever made twice, so a lost one can't hide behind a twin. `wander` makes twins on purpose.
 type Move = compose | link | invention | clear | channel | reload | reload_and_undo
 
-fn make(move: Move, tab: BrowserTab, edit dice: random.Rng) {
+fn make_move(move: Move, tab: BrowserTab, edit dice: random.Rng) {
   match move {
     :compose => tab.click(rower_at("left", 1 + dice.below(48)))
     :link => tab.visit(link_to(:lake, any_rhythm(edit dice)))
@@ -311,7 +308,7 @@ test "whatever two tabs do, the next visit can get back every rhythm that was co
       composed.retain(plan => plan != before)
     }
 
-    make(move, tab, edit dice)
+    make_move(move, tab, edit dice)
     if move == :compose { composed.push(rhythm_on(tab)) }
   }
 
@@ -336,7 +333,8 @@ fn saved_rhythms(tab: BrowserTab) -> List<Rhythm> {
     + [json.decode<Setup>(tab.stored(:local, "setup") else panic("nothing is saved")).plan]
 }
 
-// These make so few rhythms that tabs often come to the same one by different ways.
+// These steps make so few rhythms that tabs often come to the same one by different ways, and so
+// share it.
 fn wander(tab: BrowserTab, edit dice: random.Rng) {
   match dice.below(12) {
     0 | 1 => tab.click(rower_at("left", 2))

@@ -1,9 +1,9 @@
 import random
-import test_tabs { BoundingBox, BrowserTab, css, open_blank_tab, wait }
-import ./breath
+import test_tabs { BoundingBox, BrowserTab, css, open_tab, wait }
 import ./compass { Point, length }
 import ./helpers {
-  NoSpeakers, any_rhythm, call_off, is_above_the_fold, lines, open_page, pulse_of, row_for,
+  NoSpeakers, any_rhythm, call_off, is_above_the_fold, is_inside, lines, open_page, open_with,
+  pulse_of, race_of, row_for, store_logs,
 }
 import ./hull
 import ./rhythm { Rhythm, Rower, Side, Stroke }
@@ -13,24 +13,15 @@ import ./trial { Verdict, forecast }
 
 with test_tabs, Speakers = NoSpeakers {}
 
-fn open_with(water: Channel, take saved: List<Entry>, is_phone: Bool = false) -> BrowserTab {
-  var kept = Book {}
-  kept.pages[water] = saved
-  tab = open_blank_tab()
-  if is_phone {
-    tab.add_touch_screen()
-    tab.resize(390, 800)
-  }
-
-  tab.store(:local, "logbook", json.encode(kept))
-  tab.visit("/")
+fn open_log_of(water: Channel, saved: List<Entry>, is_phone: Bool = false) -> BrowserTab {
+  tab = open_with(:practice, [(water, saved)], is_phone: is_phone)
   tab.click(css("[role=tab]:nth-child({Int(water) + 1})"))
   tab
 }
 
 test "a trial that clipped the bank isn't the record, though it was once saved as home" {
   rhythm = Rhythm(".S.SPP", "SPPPSP")
-  tab = open_with(:bend, [
+  tab = open_log_of(:bend, [
     Entry { number: 1, rhythm, rowed: rhythm.repeated(48), verdict: :home(48) },
   ])
   expect tab.texts(css(".log tbody tr")) == ["1 aground 33 Load"] and tab.count(css(".won")) == 0
@@ -52,7 +43,8 @@ test "whatever verdicts were saved, the log has those that the strokes earn" {
     })
   }
 
-  expect lines(open_with(water, saved)).map(line => line.replace("best ", "")) == earned.reversed()
+  expect lines(open_log_of(water, saved)).map(line => line.replace("best ", ""))
+    == earned.reversed()
 }
 
 fn open_full_lake() -> BrowserTab {
@@ -62,7 +54,7 @@ fn open_full_lake() -> BrowserTab {
     saved.push(Entry { number, rhythm, rowed: rhythm.repeated(20), verdict: :open })
   }
 
-  open_with(:lake, saved)
+  open_log_of(:lake, saved)
 }
 
 test "the line that stands out is the trial's that the pointer or the focus is on" {
@@ -118,7 +110,7 @@ fn open_full_bend(is_phone: Bool = false) -> BrowserTab {
     file(edit saved, Entry(forecast(:bend, rhythm), rhythm))
   }
 
-  open_with(:bend, saved, is_phone: is_phone)
+  open_log_of(:bend, saved, is_phone: is_phone)
 }
 
 test "three pins and the best outlast a new trial, and only the pins outlast Rub out" {
@@ -241,8 +233,8 @@ test "a tab that races and one that practises can row at the same time" {
 }
 
 // Every rival can be beaten by changing one stroke of its own rhythm.
-fn open_with_every_cup(tab: BrowserTab) {
-  var won = Book {}
+fn open_with_every_cup(is_phone: Bool = false) -> BrowserTab {
+  var logs = List<(Channel, List<Entry>)>()
   for (water, side, seat, stroke) in [
     (Channel.reach, Side.left, 1, Stroke.dip),
     (Channel.bend, Side.right, 5, Stroke.pull),
@@ -252,18 +244,15 @@ fn open_with_every_cup(tab: BrowserTab) {
   ] {
     var plan = copy rival.rival_on(water)?.rhythm else panic("there's no rival")
     plan.give(Rower { side, seat }, stroke)
-    run = forecast(water, breath.as_rowed(plan, :race))
-    won.pages[water] = [Entry { ..Entry(run, plan, mode: :race), number: 1, is_pinned: true }]
+    logs.push((water, [Entry { ..race_of(water, plan, 1), is_pinned: true }]))
   }
 
-  tab.store(:local, "races", json.encode(won))
-  tab.visit("/#race/reach/threes/P.S/PS./480")
+  open_with(:race, logs, address: "/#race/reach/threes/P.S/PS./480", is_phone: is_phone)
 }
 
 test "with a cup on every tab, the boat and the chart still fit the window" {
   set_time_limit(120s)
-  tab = open_blank_tab()
-  open_with_every_cup(tab)
+  tab = open_with_every_cup()
   expect tab.count(css(".cup")) == 5
   for (width, height) in [
     (1366, 650), (1200, 650), (1180, 650), (1024, 650), (900, 700), (861, 700),
@@ -275,10 +264,7 @@ test "with a cup on every tab, the boat and the chart still fit the window" {
 
 test "a race can be rowed and pinned on a phone" {
   set_time_limit(180s)
-  tab = open_blank_tab()
-  tab.add_touch_screen()
-  tab.resize(390, 800)
-  open_with_every_cup(tab)
+  tab = open_with_every_cup(is_phone: true)
   for control in ["Practice", "Race", "Take the rival's rhythm", "Undo"] { tab.tap(control) }
   row_for(tab, 54)
   for control in ["Pause", "Pin race 2"] { tab.tap(control) }
@@ -295,22 +281,15 @@ fn seven_races_home() -> List<Entry> {
   List.filled_by(7, i => {
     var plan = Rhythm("P.", "P.")
     for side in Side.all { plan.give(Rower { side, seat: 2 * i + 1 }, :dip) }
-    Entry {
-      ..Entry(forecast(:reach, breath.as_rowed(plan, :race)), plan, mode: :race),
-      number: i + 1,
-    }
+    race_of(:reach, plan, i + 1)
   })
 }
 
+const winning_link = "/#race/reach/threes/P.S/PS./480"
+
 test "on a phone, the stamp is clear of Long Reach's finish and of seven numbers" {
   set_time_limit(180s)
-  var full = Book {}
-  full.pages[Channel.reach] = seven_races_home()
-  tab = open_blank_tab()
-  tab.add_touch_screen()
-  tab.resize(390, 800)
-  tab.store(:local, "races", json.encode(full))
-  tab.visit("/#race/reach/threes/P.S/PS./480")
+  tab = open_with(:race, [(:reach, seven_races_home())], address: winning_link, is_phone: true)
   expect lines(tab).count(line => line.contains("home")) == 7
   row_for(tab, 53)
   height = tab.bounding_box(css(".chart")).height
@@ -325,13 +304,8 @@ test "on a phone, the stamp is clear of Long Reach's finish and of seven numbers
     (stamp, sheet) = (tab.bounding_box(css(".stamp")), tab.bounding_box(css(".sheet")))
     marks = tab.bounding_boxes(css(".finish, .numbers circle"))
     expect marks.size == 8 and not marks.any(mark => mark.overlaps(stamp))
-    expect sheet.x <= stamp.x <= sheet.x + sheet.width - stamp.width
-    expect sheet.y <= stamp.y and not stamp.overlaps(tab.bounding_box(css(".chart")))
+    expect is_inside(stamp, sheet) and not stamp.overlaps(tab.bounding_box(css(".chart")))
   }
-}
-
-fn race_of(water: Channel, plan: Rhythm, number: Int) -> Entry {
-  Entry { ..Entry(forecast(water, breath.as_rowed(plan, :race)), plan, mode: :race), number }
 }
 
 // Each number is on the chart, and touches no other, nor the finish, a buoy or the stamp.
@@ -342,20 +316,15 @@ fn expect_seven_clear_numbers(tab: BrowserTab) {
   for i, disc in discs {
     expect not marks.any(mark => mark.overlaps(disc))
     expect not discs[..i].any(other => other.overlaps(disc))
-    expect chart.x <= disc.x <= chart.x + chart.width - disc.width
-    expect chart.y <= disc.y <= chart.y + chart.height - disc.height
+    expect is_inside(disc, chart)
   }
 }
 
 test "with seven races home on Long Reach, their numbers leave the finish clear" {
   set_time_limit(180s)
-  var full = Book {}
   phrases = ["P", "P.", "PP.d", "P.Sd", "P.P.P.dd", "S", "Pd"]
-  full.pages[Channel.reach] =
-    List.filled_by(7, i => race_of(:reach, Rhythm(phrases[i], phrases[i]), i + 1))
-  tab = open_blank_tab()
-  tab.store(:local, "races", json.encode(full))
-  tab.visit("/#race/reach/threes/P.S/PS./480")
+  seven = List.filled_by(7, i => race_of(:reach, Rhythm(phrases[i], phrases[i]), i + 1))
+  tab = open_with(:race, [(:reach, seven)], address: winning_link)
   row_for(tab, 54)
   tab.click("Pause")
   wait(1s)
@@ -392,13 +361,11 @@ test "on every channel, numbers that crowd round the finish are clear of it, and
   set_time_limit(180s)
   water = each(Channel.reach, Channel.bend, Channel.hairpin, Channel.eel, Channel.corners)
   finish = water.finish()?.from else panic("there's no finish")
-  var dice = random.new(u64(Int(water))), full = Book {}
-  tab = open_blank_tab()
-  tab.visit("/#race/{water.name}/fours/P/d/480")
+  var dice = random.new(u64(Int(water)))
+  tab = open_tab("/#race/{water.name}/fours/P/d/480")
   for (width, height) in [(390, 844), (1366, 650), (340, 700), (1920, 1080)] {
     crowd = List.filled_by(7, i => any_race_near(finish, water, 93 + i, edit dice))
-    full.pages[water] = crowd
-    tab.store(:local, "races", json.encode(full))
+    store_logs(tab, :race, [(water, crowd)])
     tab.resize(width, height)
     wait(1s)
     expect_seven_clear_numbers(tab)
