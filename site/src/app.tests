@@ -1,5 +1,12 @@
-import test_tabs { css, open_tab }
-import ./helpers { NoSpeakers, is_above_the_fold, is_inside, marks, open_phone, row_for, rower_at }
+import test_tabs { BrowserTab, css, open_tab }
+import ./channel { Channel }
+import ./entry { Entry }
+import ./helpers {
+  NoSpeakers, is_above_the_fold, is_inside, lines, marks, open_phone, open_with, race_of, row_for,
+  rower_at,
+}
+import ./rhythm { Rower, Side, Stroke }
+import ./rival
 
 with test_tabs, Speakers = NoSpeakers {}
 
@@ -119,5 +126,49 @@ test "the tools keep to one row in a wide window" {
   for width in [1200, 1280, 1351, 1366] {
     tab.resize(width, 650)
     expect tab.bounding_box(css(".toolbar")).height < 1.5 * tab.bounding_box("Voices").height
+  }
+}
+
+// Every rival can be beaten by changing one stroke of its own rhythm.
+fn open_with_every_cup(is_phone: Bool = false) -> BrowserTab {
+  var logs = List<(Channel, List<Entry>)>()
+  for (water, side, seat, stroke) in [
+    (Channel.reach, Side.left, 1, Stroke.dip),
+    (Channel.bend, Side.right, 5, Stroke.pull),
+    (Channel.hairpin, Side.right, 0, Stroke.pull),
+    (Channel.eel, Side.right, 10, Stroke.pull),
+    (Channel.corners, Side.right, 6, Stroke.shout),
+  ] {
+    var plan = copy rival.rival_on(water)?.rhythm else panic("there's no rival")
+    plan.give(Rower { side, seat }, stroke)
+    logs.push((water, [Entry { ..race_of(water, plan, 1), is_pinned: true }]))
+  }
+
+  open_with(:race, logs, address: "/#race/reach/threes/P.S/PS./480", is_phone: is_phone)
+}
+
+test "with a cup on every tab, the boat and the chart still fit the window" {
+  set_time_limit(120s)
+  tab = open_with_every_cup()
+  expect tab.count(css(".cup")) == 5
+  for (width, height) in [
+    (1366, 650), (1200, 650), (1180, 650), (1024, 650), (900, 700), (861, 700),
+  ] {
+    tab.resize(width, height)
+    expect is_above_the_fold(tab, ".modes, .gauge, .chart, .chart button", height)
+  }
+}
+
+test "a race can be rowed and pinned on a phone" {
+  set_time_limit(180s)
+  tab = open_with_every_cup(is_phone: true)
+  for control in ["Practice", "Race", "Take the rival's rhythm", "Undo"] { tab.tap(control) }
+  row_for(tab, 54)
+  for control in ["Pause", "Pin race 2"] { tab.tap(control) }
+  expect lines(tab)[0] == "2 home best pinned won by 11 54 Load"
+  for width in [390, 340] {
+    tab.resize(width, 800)
+    expect not tab.overflows_horizontally(css("html"))
+    expect not tab.overflows_horizontally(css(".margin")) and tab.count(css(".cup")) == 5
   }
 }

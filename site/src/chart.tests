@@ -1,7 +1,11 @@
-import test_tabs { BrowserTab, css, wait }
+import random
+import test_tabs { BoundingBox, BrowserTab, css, open_tab, wait }
 import ./helpers {
-  NoSpeakers, call_off, is_inside, open_page, points_of, pulse_of, row_for, rower_at, step,
+  NoSpeakers, call_off, is_inside, lines, open_page, open_with, points_of, pulse_of, race_of,
+  row_for, rower_at, step, store_logs,
 }
+import ./rhythm { Rhythm, Rower, Side }
+import ./rival
 import ./speakers { Speakers }
 
 with test_tabs, Speakers = NoSpeakers {}
@@ -193,4 +197,111 @@ test "the rival stops once it's home, until the next race begins" {
   wait(step)
   expect pose_of(tab, ".rival-boat") == pose_of(tab, ".little-boat")
   expect pose_of(tab, ".rival-boat") != home
+}
+
+// Each has a dip on a different seat, so none repeats another, and they all end close together.
+fn seven_races_home() -> List<Entry> {
+  List.filled_by(7, i => {
+    var plan = Rhythm("P.", "P.")
+    for side in Side.all { plan.give(Rower { side, seat: 2 * i + 1 }, :dip) }
+    race_of(:reach, plan, i + 1)
+  })
+}
+
+const winning_link = "/#race/reach/threes/P.S/PS./480"
+
+test "on a phone, the stamp is clear of Long Reach's finish and of seven numbers" {
+  set_time_limit(180s)
+  tab = open_with(:race, [(:reach, seven_races_home())], address: winning_link, is_phone: true)
+  expect lines(tab).count(line => line.contains("home")) == 7
+  row_for(tab, 53)
+  height = tab.bounding_box(css(".chart")).height
+  wait(step)
+  tab.click("Pause")
+  wait(1s)
+  expect tab.texts(css(".stamp")) == ["Home in 54 won by 11"]
+  expect tab.bounding_box(css(".chart")).height == height
+
+  for (width, tall) in [(390, 800), (340, 700), (430, 900), (667, 375), (844, 390)] {
+    tab.resize(width, tall)
+    (stamp, sheet) = (tab.bounding_box(css(".stamp")), tab.bounding_box(css(".sheet")))
+    marks = tab.bounding_boxes(css(".finish, .numbers circle"))
+    expect marks.size == 8 and not marks.any(mark => mark.overlaps(stamp))
+    expect is_inside(stamp, sheet) and not stamp.overlaps(tab.bounding_box(css(".chart")))
+  }
+}
+
+// Each number is on the chart, and touches no other, nor the finish, a buoy or the stamp.
+fn expect_seven_clear_numbers(tab: BrowserTab) {
+  (chart, discs) = (tab.bounding_box(css(".chart")), tab.bounding_boxes(css(".numbers circle")))
+  marks = tab.bounding_boxes(css(".finish, .stamp"))
+  expect discs.size == 7 and not marks.is_empty()
+  for i, disc in discs {
+    expect not marks.any(mark => mark.overlaps(disc))
+    expect not discs[..i].any(other => other.overlaps(disc))
+    expect is_inside(disc, chart)
+  }
+}
+
+test "with seven races home on Long Reach, their numbers leave the finish clear" {
+  set_time_limit(180s)
+  phrases = ["P", "P.", "PP.d", "P.Sd", "P.P.P.dd", "S", "Pd"]
+  seven = List.filled_by(7, i => race_of(:reach, Rhythm(phrases[i], phrases[i]), i + 1))
+  tab = open_with(:race, [(:reach, seven)], address: winning_link)
+  row_for(tab, 54)
+  tab.click("Pause")
+  wait(1s)
+  expect tab.texts(css(".stamp")) == ["Home in 54 won by 11"]
+  expect tab.texts(css(".numbers text")) == ["2", "3", "4", "5", "6", "7", "8"]
+  for (width, height) in [(390, 844), (1366, 650)] {
+    tab.resize(width, height)
+    expect_seven_clear_numbers(tab)
+  }
+}
+
+fn end_of(race: Entry) -> Point { hull.course(race.rowed)[race.rowed.size].at }
+
+// A race that gets home, runs aground or is called off within a boat and a half of the finish.
+fn any_race_near(finish: Point, water: Channel, number: Int, edit dice: random.Rng) -> Entry {
+  loop {
+    var plan = copy rival.rival_on(water)?.rhythm else panic("there's no rival")
+    for _ in 0..2 {
+      plan.give(
+        Rower { side: Side.all[dice.below(2)], seat: dice.below(48) },
+        Stroke.all[dice.below(4)],
+      )
+    }
+
+    var race = race_of(water, plan, number)
+    if dice.below(2) == 0 { race.rowed.truncate(race.rowed.size - dice.below(10)) }
+    if end_of(race).distance_squared(finish) < (length * 3 / 2).pow(2) { return race }
+  }
+}
+
+fn middle_of(box: BoundingBox) -> (F64, F64) { (box.x + box.width / 2.0, box.y + box.height / 2.0) }
+
+test "on every channel, numbers that crowd round the finish are clear of it, and near their lines" {
+  set_time_limit(180s)
+  water = each(Channel.reach, Channel.bend, Channel.hairpin, Channel.eel, Channel.corners)
+  finish = water.finish()?.from else panic("there's no finish")
+  var dice = random.new(u64(Int(water)))
+  tab = open_tab("/#race/{water.name}/fours/P/d/480")
+  for (width, height) in [(390, 844), (1366, 650), (340, 700), (1920, 1080)] {
+    crowd = List.filled_by(7, i => any_race_near(finish, water, 93 + i, edit dice))
+    store_logs(tab, :race, [(water, crowd)])
+    tab.resize(width, height)
+    wait(1s)
+    expect_seven_clear_numbers(tab)
+
+    // The buoys give the chart's scale.
+    [port, starboard] =
+      tab.bounding_boxes(css(".finish circle")).map(middle_of) else panic("no buoys")
+    scale = (port.0 - starboard.0).hypot(port.1 - starboard.1) / F64(2 * water.half_width)
+    for i, disc in tab.bounding_boxes(css(".numbers circle")) {
+      (end, (x, y)) = (end_of(crowd[i]), middle_of(disc))
+      across = (port.0 + starboard.0) / 2.0 + F64(end.x - finish.x) * scale - x
+      down = (port.1 + starboard.1) / 2.0 - F64(end.y - finish.y) * scale - y
+      expect across.hypot(down) < 4.0 * disc.width
+    }
+  }
 }
