@@ -15,7 +15,7 @@ path { fill: none; stroke-linecap: round; stroke-linejoin: round }
 .lake { fill: rgb(140 200 205 / 0.33) }
 .start { stroke: #4e8382; stroke-width: 3 }
 .finish path { stroke: var(--shout); stroke-width: 7; stroke-dasharray: 12 8; stroke-linecap: butt }
-.finish circle { fill: var(--highlighter); stroke: var(--shout); stroke-width: 4 }
+.finish circle { fill: var(--highlighter); stroke: var(--shout) }
 
 .forecast path, .ink path { vector-effect: non-scaling-stroke }
 .forecast path { stroke: var(--pull); stroke-width: 2.4; stroke-dasharray: 0 6 }

@@ -2,26 +2,34 @@
 import extra/zoomable { Zoom, Zoomable }
 import ./channel { Channel }
 import ./compass { Point, degree, length }
-import ./entry { Entry }
+import ./frame { chart_size, frame_around }
 import ./hull { Hull }
 import ./logbook
+import ./numbers
 import ./player
 import ./plot
 import ./rhythm { Stroke }
 import ./scenery { Scenery }
 import ./trial { Trial }
 
+const whole_chart = "{-chart_size / 2} {-chart_size / 2} {chart_size} {chart_size}"
+
+// An earlier trial, as it's left in pencil.
+data Course { key number: Int, hulls: List<Hull> }
+
 live bends = player.water.legs().map(leg => leg.from).filter(point => point.y >= -length)
 live earlier = logbook.entries(player.water, player.mode)
-live courses = @earlier.map(entry => hull.course(entry.rowed))
+
+live courses =
+  @earlier.map(entry => Course { number: entry.number, hulls: hull.course(entry.rowed) })
 
 // A line on the lake can be ten times as long as a drawing, so it's only framed while picked out.
-live framed = @earlier.filter(entry => player.water != :lake or logbook.pointed == entry.number)
-live pencilled = @framed.flat_map(entry => places(hull.course(entry.rowed)))
+live framed = @courses.filter(course => player.water != :lake or logbook.pointed == course.number)
+live pencilled = @framed.flat_map(course => places(course.hulls))
 
 // The steps after a forecast's verdict are left out, so that the chart holds still during edits.
 live dotted = places(player.forecast.hulls[..=player.forecast.judged_steps()])
-live frame = plot.frame_around(@bends + @pencilled + @dotted + places(player.run.hulls))
+live frame = frame_around(@bends + @pencilled + @dotted + places(player.run.hulls))
 
 live standing = player.decided?.standing(player.run.channel)
 
@@ -33,7 +41,7 @@ pub view Chart() {
 
 view Drawing() {
   var zoom = Zoom.new()
-  live scale = 1000.0 / plot.size_of(@frame.size)
+  live scale = F64(chart_size) / plot.size_of(@frame.size)
   live center = (plot.size_of(-@frame.center.x), plot.size_of(@frame.center.y))
 
   // A line that's picked out on the lake is shown whole, even if the chart was zoomed in.
@@ -50,11 +58,11 @@ view Drawing() {
 
   <div class="chart">
     <Zoomable label="The chart" fills={true} most={4.0} zoom={edit @zoom}>
-      <svg viewBox="-500 -500 1000 1000" role="img" aria-label="The course on {player.water.title}">
+      <svg viewBox={whole_chart} role="img" aria-label="The course on {player.water.title}">
         <g class="world" style.transform="scale({@scale}) translate({@center.0}px, {@center.1}px)">
           <Water water={player.water}/>
           <Scenery water={player.water}/>
-          for entry in @earlier { <Pencil trial={entry}/> }
+          for course in @courses { <Pencil course={course}/> }
           if player.rival is some(rival) {
             <RivalBoat hull={rival.hull_after(player.run.rowed.size)}/>
           }
@@ -98,28 +106,34 @@ view Water(water: Channel) {
     <path class="start" d="M{-@half} 0H{@half}"/>
     <g class="finish" transform={plot.pose(finish.from, finish.heading)}>
       <path d="M{-@half} 0H{@half}"/>
-      <circle cx={-@half} r="9"/>
-      <circle cx={@half} r="9"/>
+      <Buoy x={-@half}/>
+      <Buoy x={@half}/>
     </g>
   } else {
     <circle class="lake" r="30000"/>
   }
 }
 
-view Pencil(trial: Entry) {
-  <g class="pencil" class.pointed={logbook.pointed == trial.number}>
-    <path class="line" d={plot.track(hull.course(trial.rowed))}/>
+view Buoy(x: F64) {
+  <circle cx={x} r={plot.buoy_radius} stroke-width={plot.buoy_rim}/>
+}
+
+view Pencil(course: Course) {
+  <g class="pencil" class.pointed={logbook.pointed == course.number}>
+    <path class="line" d={plot.track(course.hulls)}/>
   </g>
 }
 
 // The numbers lie over everything, even the stamp, so they have to follow the zoom by themselves.
 view Numbers(zoom: Zoom) {
-  live labels =
-    plot.spread_out(@courses.map(course => @frame.label_at(course)), @frame.finish_of(player.water))
+  live labels = numbers.spread_out(
+    @courses.map(course => numbers.label_at(@frame, course.hulls)),
+    numbers.finish_of(@frame, player.water),
+  )
 
   <svg
     class="numbers"
-    viewBox="-500 -500 1000 1000"
+    viewBox={whole_chart}
     aria-hidden="true"
     style.scale="{zoom.scale}"
     style.translate="{(0.5 - zoom.x) * zoom.scale * 100.0}% {(0.5 - zoom.y) * zoom.scale * 100.0}%"
@@ -129,7 +143,7 @@ view Numbers(zoom: Zoom) {
         class.pointed={logbook.pointed == trial.number}
         style.translate="{@labels[i].x}px {-@labels[i].y}px"
       >
-        <circle r="26"/>
+        <circle r={numbers.disc_radius}/>
         <text>{trial.number}</text>
       </g>
     }

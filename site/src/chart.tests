@@ -1,5 +1,6 @@
 import random
 import test_tabs { BoundingBox, BrowserTab, css, open_tab, wait }
+import ./entry { Entry }
 import ./helpers {
   NoSpeakers, call_off, is_inside, lines, open_page, open_with, points_of, pulse_of, race_of,
   row_for, rower_at, step, store_logs,

@@ -1,5 +1,6 @@
 // The notes beside the chart, and the rhythms to start from.
 import ./breath
+import ./frame { frame_around }
 import ./inventions { Invention }
 import ./player
 import ./plot
@@ -56,7 +57,7 @@ pub view Inventions() {
 // Each one shows the course that it draws on open water.
 view Sketch(invention: Invention) {
   live hulls = trial.forecast(:lake, breath.as_rowed(invention.rhythm, player.mode)).hulls
-  live frame = plot.frame_around(@hulls.map(hull => hull.at))
+  live frame = frame_around(@hulls.map(hull => hull.at))
 
   <button
     class="ghost"
