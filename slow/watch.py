@@ -29,14 +29,14 @@ RESTART_EARLY = """
 
 
 def main():
-    with studio.open_page() as run:
-        assert run(RESTART_EARLY) == 2, "a stroke after a restart was heard but not seen"
+    with studio.open_page() as page:
+        assert page.run(RESTART_EARLY) == 2, "a stroke after a restart was heard but not seen"
 
     # Three seconds is 0.06 seconds into seat 21, and the speakers are about that far behind.
     for script in ("press('Row')", "press('Row'); await editAndFreeze()"):
-        with studio.open_page() as run:
-            run(script)
-            pulse = run(PULSE_AT_THREE_SECONDS)
+        with studio.open_page() as page:
+            page.run(script)
+            pulse = page.run(PULSE_AT_THREE_SECONDS)
         assert pulse in ("rower-left-20", "rower-left-21"), pulse
     print("The picture keeps time with the sound.")
 

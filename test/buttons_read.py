@@ -81,17 +81,17 @@ def put_in_state(tab, root, state):
 
 
 def faint_words(size, scheme):
-    with studio.open_page("#reach/fours/P/P/600", size=size) as run:
-        run.tab.call("Emulation.setEmulatedMedia", features=[{"name": "prefers-color-scheme", "value": scheme}])
-        run.tab.call("DOM.enable")
-        run.tab.call("CSS.enable")
-        root = run.tab.call("DOM.getDocument")["root"]["nodeId"]
+    with studio.open_page("#reach/fours/P/P/600", size=size) as page:
+        page.tab.call("Emulation.setEmulatedMedia", features=[{"name": "prefers-color-scheme", "value": scheme}])
+        page.tab.call("DOM.enable")
+        page.tab.call("CSS.enable")
+        root = page.tab.call("DOM.getDocument")["root"]["nodeId"]
         for scene, expected in SCENES:
-            run(scene)
+            page.run(scene)
             seen = set()
             for state in STATES:
-                put_in_state(run.tab, root, state)
-                for words, contrast in run(CONTRASTS):
+                put_in_state(page.tab, root, state)
+                for words, contrast in page.run(CONTRASTS):
                     seen.add(words)
                     if contrast < 4.5:
                         yield words, " ".join(state), round(contrast, 2)

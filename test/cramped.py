@@ -23,8 +23,8 @@ EDIT_IN_A_SECOND_VISIT = """
 
 
 def main():
-    with studio.open_page("#lake/fours/P.../d./408") as run:
-        cramped, roomy = run(EDIT_IN_A_SECOND_VISIT)
+    with studio.open_page("#lake/fours/P.../d./408") as page:
+        cramped, roomy = page.run(EDIT_IN_A_SECOND_VISIT)
     assert cramped == ["dip,rest"], f"the first visit's rhythm was written over: {cramped}"
     assert roomy == ["pull,dip", "dip,rest"], f"both should be saved once there's room: {roomy}"
     print("A full store loses no other tab's rhythm.")

@@ -30,6 +30,6 @@ def strokes_heard(recording):
     return strokes
 
 
-def sides_inked(run):
-    path = run("return document.querySelector('.ticks.is-dip').getAttribute('d')")
+def sides_inked(page):
+    path = page.run("return document.querySelector('.ticks.is-dip').getAttribute('d')")
     return "".join("L" if float(tip) < float(root) else "R" for root, tip in re.findall(r"M(\S+) \S+?L(\S+) ", path))

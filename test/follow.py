@@ -84,37 +84,37 @@ def sides_heard(recording):
     return sides.rstrip(".")
 
 
-def compare_pen_with_tape(run):
-    heard = sides_heard(run(WHOLE_TAPE))
-    run(f"await until(() => stepsInked() >= {len(heard)}).catch(() => {{}})")
-    inked = sides_inked(run)
+def compare_pen_with_tape(page):
+    heard = sides_heard(page.run(WHOLE_TAPE))
+    page.run(f"await until(() => stepsInked() >= {len(heard)}).catch(() => {{}})")
+    inked = sides_inked(page)
     assert inked == heard, f"the pen and the speakers disagree:\nheard {heard}\ninked {inked}"
-    assert run("return stepsInked()") == len(heard), "the hull didn't move once for each stroke"
+    assert page.run("return stepsInked()") == len(heard), "the hull didn't move once for each stroke"
 
-    splashes = run("return [...document.querySelectorAll('.rower:has(.splash)')].map(rower => rower.id)")
+    splashes = page.run("return [...document.querySelectorAll('.rower:has(.splash)')].map(rower => rower.id)")
     rowers = [f"rower-{'left' if side == 'L' else 'right'}-{step % 48 + 1}" for step, side in enumerate(heard)]
     assert sorted(splashes) == sorted(rowers[-6:]), f"the last strokes weren't by {splashes}"
     return heard
 
 
 def main():
-    with studio.open_page(LINK) as run:
-        run(STALL)
-        heard = compare_pen_with_tape(run)
-        assert run(WAKE), "the pen went on after a pause, but the sound didn't"
+    with studio.open_page(LINK) as page:
+        page.run(STALL)
+        heard = compare_pen_with_tape(page)
+        assert page.run(WAKE), "the pen went on after a pause, but the sound didn't"
     as_written = "".join("=" if side == SIDES[step % 48] else "x" for step, side in enumerate(heard))
     assert re.fullmatch("=+x+", as_written), f"the sides weren't swapped once, in mid-course: {as_written}"
 
     for rate, delay in [(96_000, 1), (48_000, 2), (44_100, 1), (16_000, 4)]:
-        with studio.open_page(LINK) as run:
-            assert run(SLOW_HEADPHONES % (rate, delay)) > -0.01, f"at {rate} Hz, a stroke was drawn before it was heard"
-            assert compare_pen_with_tape(run).startswith(SIDES[:8 * delay])
+        with studio.open_page(LINK) as page:
+            assert page.run(SLOW_HEADPHONES % (rate, delay)) > -0.01, f"at {rate} Hz, a stroke was drawn before it was heard"
+            assert compare_pen_with_tape(page).startswith(SIDES[:8 * delay])
 
-    with studio.open_page(LINK) as run:
-        assert run(LOAD_LATE_TRIAL), "a trial was logged with a rhythm that it didn't row"
+    with studio.open_page(LINK) as page:
+        assert page.run(LOAD_LATE_TRIAL), "a trial was logged with a rhythm that it didn't row"
 
-    with studio.open_page(LINK) as run:
-        assert run(SILENT_STALL) >= 7, "a stall slowed the silent crew"
+    with studio.open_page(LINK) as page:
+        assert page.run(SILENT_STALL) >= 7, "a stall slowed the silent crew"
     print("The pen follows the sound.")
 
 

@@ -44,15 +44,15 @@ ANY_CALL = """
 
 
 def main():
-    with studio.open_page("#bend/fours/P.../P..d/600") as run:
-        log = run(CALL_ON_THE_BEND).split()
+    with studio.open_page("#bend/fours/P.../P..d/600") as page:
+        log = page.run(CALL_ON_THE_BEND).split()
         assert log == ["1", "home", "best", "121", "Load"], f"a call spoiled the trial: {log}"
 
     dice = random.Random(1)
     calls = [[dice.randrange(30, 155), *kind] for kind in itertools.product([False, True], repeat=3) for _ in range(2)]
-    with studio.open_page(LINK) as run:
-        pauses = [run(ANY_CALL % json.dumps(call)) for call in calls]
-        strokes, inked = strokes_heard(run(WHOLE_TAPE)), sides_inked(run)
+    with studio.open_page(LINK) as page:
+        pauses = [page.run(ANY_CALL % json.dumps(call)) for call in calls]
+        strokes, inked = strokes_heard(page.run(WHOLE_TAPE)), sides_inked(page)
     heard = "".join(side for _, side in strokes)
     assert heard == inked == (SIDES * 6)[:len(heard)], f"a stroke was skipped or repeated:\nheard {heard}\ninked {inked}"
 

@@ -9,11 +9,11 @@ STEP_SECONDS = 60 / 408
 
 
 def record(before="", during=""):
-    with studio.open_page() as run:
-        run(before)
-        run("press('Row')")
-        run(during)
-        return run("await until(async () => await secondsTaped() >= 3); return tape(0, 3)")
+    with studio.open_page() as page:
+        page.run(before)
+        page.run("press('Row')")
+        page.run(during)
+        return page.run("await until(async () => await secondsTaped() >= 3); return tape(0, 3)")
 
 
 def loudness(recording, ear, seat):

@@ -62,14 +62,14 @@ def close_trials(dice):
 
 
 def main():
-    with studio.open_page("#bend/fours/P.../P..d/600", size=(1366, 650)) as run:
-        number, *covers = run(COVERS + ROW_HOME)
+    with studio.open_page("#bend/fours/P.../P..d/600", size=(1366, 650)) as page:
+        number, *covers = page.run(COVERS + ROW_HOME)
         assert number == "1" and not covers, covers
 
     dice = random.Random(1)
     for size in [(1366, 650), (700, 600), (390, 800)]:
-        with studio.open_page("#bend/fours/P/d/480", size=size) as run:
-            covers = run(COVERS + ROW_AND_PAN % json.dumps({"pages": [["bend", list(close_trials(dice))]]}))
+        with studio.open_page("#bend/fours/P/d/480", size=size) as page:
+            covers = page.run(COVERS + ROW_AND_PAN % json.dumps({"pages": [["bend", list(close_trials(dice))]]}))
             assert not covers, f"at {size}: {covers}"
     print("The numbers can be seen.")
 

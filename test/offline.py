@@ -40,39 +40,39 @@ ROW_ON = """
 
 
 def check_the_next_row_has_sound():
-    with studio.open_page("#reach/fours/P/P/600") as run:
+    with studio.open_page("#reach/fours/P/P/600") as page:
         with studio.outage(503):
-            warning = run(ROW_TO_TEN)
+            warning = page.run(ROW_TO_TEN)
         assert warning == UNFETCHED, warning
-        ending = run(ROW_HOME)
+        ending = page.run(ROW_HOME)
         assert ending == [None, "1 home best 32 Load"], ending
-        assert run("return secondsTaped()") > 0
+        assert page.run("return secondsTaped()") > 0
 
 
 def check_any_outage(dice, way_back, gap):
     """However often the fetch fails, the sound takes up the strokes where the silence left off."""
-    with studio.open_page(LINK) as run:
+    with studio.open_page(LINK) as page:
         for _ in range(dice.randint(1, 3)):
             with studio.outage(dice.choice([503, 404, "hang up"])):
                 labels = dice.choice([["Row"], ["Row", "Pause", "Row"]])
-                warning = run(ROW_ON % json.dumps([labels, dice.choice([0, 40]), dice.randint(10, 25)]))
+                warning = page.run(ROW_ON % json.dumps([labels, dice.choice([0, 40]), dice.randint(10, 25)]))
             assert warning == UNFETCHED, warning
 
-        unheard = 0 if "Restart" in way_back else len(sides_inked(run))
-        warning = run(ROW_ON % json.dumps([way_back, gap, 12]))
+        unheard = 0 if "Restart" in way_back else len(sides_inked(page))
+        warning = page.run(ROW_ON % json.dumps([way_back, gap, 12]))
         assert warning is None, warning
-        heard, inked = "".join(side for _, side in strokes_heard(run(WHOLE_TAPE))), sides_inked(run)
+        heard, inked = "".join(side for _, side in strokes_heard(page.run(WHOLE_TAPE))), sides_inked(page)
         assert inked == (SIDES * 6)[:len(inked)] and heard == inked[unheard:], (
             f"after {way_back}, a stroke was skipped or repeated:\nheard {' ' * unheard}{heard}\ninked {inked}"
         )
-        run('press("Row"); await (await tapeNode).context.suspend(); await until(isPaused)')
+        page.run('press("Row"); await (await tapeNode).context.suspend(); await until(isPaused)')
 
 
 def check_a_browser_that_cannot(lack):
-    with studio.open_page(LINK) as run:
-        run(lack)
-        warnings = [run(ROW_ON % json.dumps([["Row"], 0, 3])) for _ in range(2)]
-        inked = sides_inked(run)
+    with studio.open_page(LINK) as page:
+        page.run(lack)
+        warnings = [page.run(ROW_ON % json.dumps([["Row"], 0, 3])) for _ in range(2)]
+        inked = sides_inked(page)
         assert warnings == [UNABLE] * 2 and SIDES.startswith(inked), (lack, warnings, inked)
 
 

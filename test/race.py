@@ -20,9 +20,9 @@ SWITCH_LATE = """
 
 
 def record(link, during=""):
-    with studio.open_page(link) as run:
-        run("press('Row');" + during)
-        tape = run("await until(async () => await secondsTaped() >= 3); return tape(0, 3)")
+    with studio.open_page(link) as page:
+        page.run("press('Row');" + during)
+        tape = page.run("await until(async () => await secondsTaped() >= 3); return tape(0, 3)")
         return tape["left"], tape["right"]
 
 
@@ -33,8 +33,8 @@ def main():
     left, right = record("#race/lake/fours/PPPS.PSP/PPP.SP.P/408")
     assert left != right and (right, left) == record("#race/lake/fours/PPP.SP.P/PPPS.PSP/408"), "a swap isn't a mirror"
 
-    with studio.open_page("#lake/fours/P/P/480") as run:
-        trial, race = run(SWITCH_LATE)
+    with studio.open_page("#lake/fours/P/P/480") as page:
+        trial, race = page.run(SWITCH_LATE)
     assert set(trial) == {"p"}, f"a race's strokes were logged as practice: {trial}"
     assert race.upper().startswith(WINDED[:9].upper()), f"practice strokes were logged as a race: {race}"
     print("A race sounds as it should.")

@@ -1,4 +1,4 @@
-"""Serves the built page, and opens a tab that has tape.js in it."""
+"""Serves the built page, and opens it in a tab that has this folder's JavaScript helpers."""
 import contextlib
 import functools
 import http.server
@@ -40,20 +40,25 @@ def outage(refusal):
     QuietHandler.refusal = None
 
 
+class Page:
+    def __init__(self, tab):
+        self.tab = tab
+
+    def run(self, script):
+        """Runs JavaScript, which may use await and return."""
+        return self.tab.run("(async () => { %s })()" % script)
+
+
 @contextlib.contextmanager
 def open_page(link="", size=(800, 600)):
-    """Gives a function that runs JavaScript in a new visitor's page. That may use await and return."""
+    """Gives a new visitor's Page."""
     signal.signal(signal.SIGALRM, signal.default_int_handler)
     signal.alarm(120)
     with chromium.open_tab() as tab:
         tab.call("Emulation.setDeviceMetricsOverride", width=size[0], height=size[1], deviceScaleFactor=1, mobile=False)
         tab.call("Page.setBypassCSP", enabled=True)
-        tab.call("Page.addScriptToEvaluateOnNewDocument", source=(HERE / "tape.js").read_text())
+        for helper in ("tape.js", "hands.js", "full_storage.js"):
+            tab.call("Page.addScriptToEvaluateOnNewDocument", source=(HERE / helper).read_text())
         tab.visit(serve() + link)
         tab.run("until(() => !location.hash)")
-
-        def run(script):
-            return tab.run("(async () => { %s })()" % script)
-
-        run.tab = tab
-        yield run
+        yield Page(tab)

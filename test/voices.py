@@ -25,15 +25,15 @@ CHOOSE_ON_THE_WAY = """
 """ % (CHOOSE % "right_high")
 
 
-def tape_of(run, seconds):
-    return run(f"await until(async () => await secondsTaped() >= {seconds}); return tape(0, {seconds})")
+def tape_of(page, seconds):
+    return page.run(f"await until(async () => await secondsTaped() >= {seconds}); return tape(0, {seconds})")
 
 
 def record(link, before="", seconds=2):
-    with studio.open_page(link) as run:
-        run(before)
-        run("press('Row')")
-        return tape_of(run, seconds)
+    with studio.open_page(link) as page:
+        page.run(before)
+        page.run("press('Row')")
+        return tape_of(page, seconds)
 
 
 def ears(tape):
@@ -54,10 +54,10 @@ def note_on(tape, seat):
 
 def main():
     answer = "lake/fours/P.../..P./480"
-    with studio.open_page("#" + answer) as run:
-        before, after = run(CHOOSE_ON_THE_WAY)
+    with studio.open_page("#" + answer) as page:
+        before, after = page.run(CHOOSE_ON_THE_WAY)
         seconds = int(after) + 2
-        changed = tape_of(run, seconds)
+        changed = tape_of(page, seconds)
     alike, high = (record(mark + answer, seconds=seconds) for mark in ("#", "#right-high/"))
 
     # Every sound has died away in half a second.
