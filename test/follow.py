@@ -7,7 +7,7 @@ further, and gets the same verdict.
 import re
 
 import studio
-from dips import LINK, SIDES, STEP_SECONDS, WHOLE_TAPE, energy, sides_inked
+from dips import LINK, SIDES, STEP_SECONDS, sides_inked, strokes_heard
 
 # The first stall is longer than a loop. The swap and the pause each arrive while beats are waiting.
 STALL = """
@@ -72,20 +72,10 @@ SILENT_STALL = """
 """
 
 
-def sides_heard(recording):
-    """The thump is the same in both ears, so any difference between them is a stroke."""
-    step, sides = STEP_SECONDS * recording["rate"], ""
-    for number in range(int(recording["seconds"] / STEP_SECONDS)):
-        left, right = (recording[ear][round(number * step):round((number + 1) * step)] for ear in ("left", "right"))
-        if energy([a - b for a, b in zip(left, right)]) < 0.0005:
-            sides += "."
-        else:
-            sides += "L" if energy(left) > energy(right) else "R"
-    return sides.rstrip(".")
-
-
 def compare_pen_with_tape(page):
-    heard = sides_heard(page.run(WHOLE_TAPE))
+    times, heard = strokes_heard(page)
+    steps = [int(time / STEP_SECONDS) for time in times]
+    assert steps == list(range(len(heard))), f"the strokes weren't one to a step: {steps}"
     page.run(f"await until(() => stepsInked() >= {len(heard)}).catch(() => {{}})")
     inked = sides_inked(page)
     assert inked == heard, f"the pen and the speakers disagree:\nheard {heard}\ninked {inked}"

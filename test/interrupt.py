@@ -5,7 +5,7 @@ import json
 import random
 
 import studio
-from dips import LINK, SIDES, WHOLE_TAPE, sides_inked, strokes_heard
+from dips import LINK, SIDES, sides_inked, strokes_heard
 
 CALL_ON_THE_BEND = """
   press("Row");
@@ -52,13 +52,12 @@ def main():
     calls = [[dice.randrange(30, 155), *kind] for kind in itertools.product([False, True], repeat=3) for _ in range(2)]
     with studio.open_page(LINK) as page:
         pauses = [page.run(ANY_CALL % json.dumps(call)) for call in calls]
-        strokes, inked = strokes_heard(page.run(WHOLE_TAPE)), sides_inked(page)
-    heard = "".join(side for _, side in strokes)
+        (times, heard), inked = strokes_heard(page), sides_inked(page)
     assert heard == inked == (SIDES * 6)[:len(heard)], f"a stroke was skipped or repeated:\nheard {heard}\ninked {inked}"
 
     # A stroke that had only just begun takes a few milliseconds to get loud.
     for call, (start, end) in zip(calls, pauses):
-        assert not any(start + 0.01 < time < end for time, _ in strokes), f"the crew rowed unasked after {call}"
+        assert not any(start + 0.01 < time < end for time in times), f"the crew rowed unasked after {call}"
     print("The crew waits for the sound.")
 
 

@@ -4,7 +4,7 @@ import json
 import random
 
 import studio
-from dips import LINK, SIDES, WHOLE_TAPE, sides_inked, strokes_heard
+from dips import LINK, SIDES, sides_inked, strokes_heard
 
 UNFETCHED = "The sound couldn't be fetched, so the crew rows in silence. Row will try again."
 UNABLE = "This browser won't make sound here, so the crew rows in silence."
@@ -61,7 +61,7 @@ def check_any_outage(dice, way_back, gap):
         unheard = 0 if "Restart" in way_back else len(sides_inked(page))
         warning = page.run(ROW_ON % json.dumps([way_back, gap, 12]))
         assert warning is None, warning
-        heard, inked = "".join(side for _, side in strokes_heard(page.run(WHOLE_TAPE))), sides_inked(page)
+        (_, heard), inked = strokes_heard(page), sides_inked(page)
         assert inked == (SIDES * 6)[:len(inked)] and heard == inked[unheard:], (
             f"after {way_back}, a stroke was skipped or repeated:\nheard {' ' * unheard}{heard}\ninked {inked}"
         )

@@ -1,6 +1,7 @@
 #!/usr/bin/env python3
 """Listens to races in Chromium, and switches to one while strokes are still on their way to the ear."""
 import studio
+from tape import record
 
 WINDED = "PPP" + "d" * 45
 
@@ -19,19 +20,12 @@ SWITCH_LATE = """
 """
 
 
-def record(link, during=""):
-    with studio.open_page(link) as page:
-        page.run("press('Row');" + during)
-        tape = page.run("await until(async () => await secondsTaped() >= 3); return tape(0, 3)")
-        return tape["left"], tape["right"]
-
-
 def main():
     raced = record("#race/reach/fours/P/P/408", during="await editAndFreeze()")
     assert raced == record(f"#reach/fours/{WINDED}/{WINDED}/408"), "winded pulls don't sound like steady dips"
 
-    left, right = record("#race/lake/fours/PPPS.PSP/PPP.SP.P/408")
-    assert left != right and (right, left) == record("#race/lake/fours/PPP.SP.P/PPPS.PSP/408"), "a swap isn't a mirror"
+    plain, swapped = record("#race/lake/fours/PPPS.PSP/PPP.SP.P/408"), record("#race/lake/fours/PPP.SP.P/PPPS.PSP/408")
+    assert plain.left != plain.right and swapped == plain.mirrored(), "a swap isn't a mirror"
 
     with studio.open_page("#lake/fours/P/P/480") as page:
         trial, race = page.run(SWITCH_LATE)

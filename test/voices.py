@@ -3,8 +3,9 @@
 import cmath
 
 import studio
+from tape import first_seconds, record
 
-STEP_SECONDS = 60 / 480
+PACE = 480
 
 CHOOSE = """
   const voices = document.querySelector("[aria-label=Voices]");
@@ -25,55 +26,40 @@ CHOOSE_ON_THE_WAY = """
 """ % (CHOOSE % "right_high")
 
 
-def tape_of(page, seconds):
-    return page.run(f"await until(async () => await secondsTaped() >= {seconds}); return tape(0, {seconds})")
-
-
-def record(link, before="", seconds=2):
-    with studio.open_page(link) as page:
-        page.run(before)
-        page.run("press('Row')")
-        return tape_of(page, seconds)
-
-
-def ears(tape):
-    return tape["left"], tape["right"]
-
-
-def note_on(tape, seat):
+def note_on(recording, seat):
     """The strongest pitch on this seat. The thump is the same in both ears, so their difference has none."""
-    start, end = (round(step * STEP_SECONDS * tape["rate"]) for step in (seat - 1, seat - 0.5))
-    stroke = [right - left for left, right in zip(tape["left"][start:end], tape["right"][start:end])]
+    heard = recording.of_seat(seat, PACE, share=0.5)
+    stroke = [right - left for left, right in zip(heard.left, heard.right)]
 
     def strength(pitch):
-        turn = cmath.exp(2j * cmath.pi * pitch / tape["rate"])
+        turn = cmath.exp(2j * cmath.pi * pitch / heard.rate)
         return abs(sum(sample * turn**i for i, sample in enumerate(stroke)))
 
     return max(range(120, 700, 2), key=strength)
 
 
 def main():
-    answer = "lake/fours/P.../..P./480"
+    answer = f"lake/fours/P.../..P./{PACE}"
     with studio.open_page("#" + answer) as page:
         before, after = page.run(CHOOSE_ON_THE_WAY)
         seconds = int(after) + 2
-        changed = tape_of(page, seconds)
+        changed = first_seconds(page, seconds)
     alike, high = (record(mark + answer, seconds=seconds) for mark in ("#", "#right-high/"))
 
     # Every sound has died away in half a second.
-    start, end = round(before * alike["rate"]), round((after + 0.5) * alike["rate"])
-    assert changed["right"][:start] == alike["right"][:start], "the sound changed before the choice did"
-    assert changed["right"][end:] == high["right"][end:] != alike["right"][end:], "the choice wasn't heard on the beat"
+    start, end = round(before * alike.rate), round((after + 0.5) * alike.rate)
+    assert changed.right[:start] == alike.right[:start], "the sound changed before the choice did"
+    assert changed.right[end:] == high.right[end:] != alike.right[end:], "the choice wasn't heard on the beat"
     for seat in (3, 7, 11):
         assert 1.9 < note_on(high, seat) / note_on(alike, seat) < 2.1, f"seat {seat} isn't an octave up"
 
     swapped = record("#right-high/" + answer, before="press('Swap sides')", seconds=seconds)
-    assert ears(swapped) == ears(high)[::-1], "a swap isn't a mirror"
+    assert swapped == high.mirrored(), "a swap isn't a mirror"
 
     winded = "PPP" + "d" * 45
-    raced = record("#race/reach/fours/P/P/480", before=CHOOSE % "left_high")
-    assert ears(raced) == ears(record(f"#left-high/reach/fours/{winded}/{winded}/480")), "a winded pull isn't its side's dip"
-    assert raced["left"] != raced["right"], "a race has no high voice"
+    raced = record(f"#race/reach/fours/P/P/{PACE}", before=CHOOSE % "left_high", seconds=2)
+    assert raced == record(f"#left-high/reach/fours/{winded}/{winded}/{PACE}", seconds=2), "a winded pull isn't its side's dip"
+    assert raced.left != raced.right, "a race has no high voice"
     print("The high voice sounds as it should.")
 
 
