@@ -176,7 +176,7 @@ fn next_to_go(entries: [Entry]) -> Size? {
   none
 }
 
-// Numbers the entry and adds it. A full page drops one to make room.
+// Numbers the entry and adds it. A full log drops one to make room.
 pub fn file(edit entries: List<Entry>, take entry: Entry) {
   claim entries.size > 0 and entries[entries.size - 1].rowed == old entry.rowed
   claim entries[entries.size - 1].verdict == old entry.verdict
@@ -190,7 +190,7 @@ pub fn file(edit entries: List<Entry>, take entry: Entry) {
     entries.size == old entries.size
   }
 
-  // Only a full page loses a trial, and that's its oldest that's neither pinned nor the best.
+  // Only a full log loses a trial, and that's its oldest that's neither pinned nor the best.
   claim every at, earlier in old entries {
     entries.has(earlier) or (old entries.size >= 7 and next_to_go(old entries) == at)
   }

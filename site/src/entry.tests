@@ -34,7 +34,7 @@ test "getting home is news, even if the same strokes were once judged aground" {
   expect is_news([Entry { ..latest, verdict: :aground(32, :left) }], latest)
 }
 
-test "a full book drops its oldest trials, but not the best" {
+test "a full log drops its oldest trials, but not the best" {
   var entries = List<Entry>()
   for phrase in ["P.", "P", "P"] { file(edit entries, whole(Rhythm(phrase, phrase))) }
   for _ in 0..7 { file(edit entries, whole(Rhythm("P", "."))) }
@@ -108,7 +108,7 @@ fn note_in(edit notes: List<Note>, time: u8?) {
   notes.push(Note { number, time })
 }
 
-test "a page that starts full agrees with a plain list, through any pins" (deeds: List<Deed>) {
+test "a log that starts full agrees with a plain list, through any pins" (deeds: List<Deed>) {
   var entries = List<Entry>(), notes = List<Note>()
   rhythm = Rhythm("P", "P")
   for deed in List.filled(7, Deed.log(false, 1)) + deeds {

@@ -48,21 +48,21 @@ fn droplets(edit wave: Wave, edit dice: random.Rng, count: Int, within: F64) {
 }
 
 // A vowel is its two lowest resonances.
-data Vowel { low: F64, high: F64 }
+data Vowel { lower: F64, upper: F64 }
 
 // The crew shouts "hey", "ho" and "hai", each of which slides from one vowel to another.
 const calls = [
-  (Vowel { low: 620.0, high: 1800.0 }, Vowel { low: 400.0, high: 2200.0 }),
-  (Vowel { low: 600.0, high: 980.0 }, Vowel { low: 420.0, high: 760.0 }),
-  (Vowel { low: 820.0, high: 1250.0 }, Vowel { low: 450.0, high: 2050.0 }),
+  (Vowel { lower: 620.0, upper: 1800.0 }, Vowel { lower: 400.0, upper: 2200.0 }),
+  (Vowel { lower: 600.0, upper: 980.0 }, Vowel { lower: 420.0, upper: 760.0 }),
+  (Vowel { lower: 820.0, upper: 1250.0 }, Vowel { lower: 450.0, upper: 2050.0 }),
 ]
 
-// Three voices that don't quite agree, over the sweep of a paddle.
+// Three shouters who don't quite agree, over the sweep of a paddle.
 pub fn shout(rate: Int, note: Size) -> Wave {
   var wave = Wave(rate, milliseconds), dice = random.new(u64(note) + 20)
   pitch = if note % 2 == 0 { 220.0 } else { 196.0 }
   for (start, tuning) in [(0.0, 1.0), (0.008, 1.02), (0.014, 0.748)] {
-    voice(edit wave, edit dice, start, pitch * tuning, calls[note % calls.size])
+    shouter(edit wave, edit dice, start, pitch * tuning, calls[note % calls.size])
   }
 
   spray(edit wave, edit dice, from: 2200.0, to: 1200.0, attack: 0.008, decay: 0.025)
@@ -71,7 +71,8 @@ pub fn shout(rate: Int, note: Size) -> Wave {
 }
 
 // A buzz that starts as breath, leaps up to its pitch and sags, shaped by the mouth's resonances.
-fn voice(edit wave: Wave, edit dice: random.Rng, start: F64, pitch: F64, call: (Vowel, Vowel)) {
+// It has a throat for the usual voice, and one for the high.
+fn shouter(edit wave: Wave, edit dice: random.Rng, start: F64, pitch: F64, call: (Vowel, Vowel)) {
   (rate, (first, last)) = (wave.rate, call)
   var usual = Throat(rate), high = Throat(rate)
   wave.add(start, 0.36, time => {
@@ -81,8 +82,8 @@ fn voice(edit wave: Wave, edit dice: random.Rng, start: F64, pitch: F64, call: (
 
     closing = (time - 0.07) / 0.13
     vowel = Vowel {
-      low: slide(first.low, last.low, closing),
-      high: slide(first.high, last.high, closing),
+      lower: slide(first.lower, last.lower, closing),
+      upper: slide(first.upper, last.upper, closing),
     }
 
     level = min(time / 0.015, 1.0) * min(((0.15 - time) / 0.035).exp(), 1.0)
@@ -90,10 +91,10 @@ fn voice(edit wave: Wave, edit dice: random.Rng, start: F64, pitch: F64, call: (
   })
 }
 
-type Throat { low: Band, high: Band, edge: Band, phase: F64 = 0.0 }
+type Throat { lower: Band, upper: Band, edge: Band, phase: F64 = 0.0 }
 
 fn Throat.new(rate: F64) -> Throat {
-  Throat { low: Band(rate), high: Band(rate), edge: Band(rate) }
+  Throat { lower: Band(rate), upper: Band(rate), edge: Band(rate) }
 }
 
 // The next sample. `speed` is in cycles a sample, and `buzz` is the share of it that isn't air.
@@ -101,8 +102,8 @@ fn Throat.sing(edit self, speed: F64, air: F64, buzz: F64, vowel: Vowel) -> F64 
   @phase += speed
   if @phase >= 1.0 { @phase -= 1.0 }
   breath = slide(air, 1.0 - 2.0 * @phase, buzz)
-  @low.pass(breath, vowel.low, 5.0)
-    - 1.1 * @high.pass(breath, vowel.high, 8.0)
+  @lower.pass(breath, vowel.lower, 5.0)
+    - 1.1 * @upper.pass(breath, vowel.upper, 8.0)
     + 0.6 * @edge.pass(breath, 2750.0, 10.0)
 }
 
