@@ -25,33 +25,6 @@ pub fn Pulse.ticked(self, pace: Pace) -> Pulse {
   Pulse { rate: @rate, seat: (@seat + 1) % seat_count, wait: @wait + 60 * @rate - pace }
 }
 
-spec fn pulse_at(rate: Rate, first: Seat, pace: Pace, frame: Size) -> Pulse {
-  if frame == 0 {
-    Pulse(rate, seat: first)
-  } else {
-    pulse_at(rate, first, pace, frame - 1).ticked(pace)
-  }
-}
-
-spec fn steps_before(rate: Rate, first: Seat, pace: Pace, frame: Size) -> Int {
-  if frame == 0 { return 0 }
-  steps_before(rate, first, pace, frame - 1)
-    + (if pulse_at(rate, first, pace, frame - 1).is_due() { 1 } else { 0 })
-}
-
-// Wherever it starts and however long it plays, the seats come in order, and step n falls on the
-// first frame that isn't before n / pace minutes.
-pub proof fn the_beat_never_drifts(rate: Rate, first: Seat, pace: Pace, frame: Size) {
-  spec pulse = pulse_at(rate, first, pace, frame)
-  spec step = steps_before(rate, first, pace, frame)
-  claim pulse.rate == rate and pulse.seat == (first + step) % seat_count and step >= 0
-  claim pulse.wait == step * 60 * rate - frame * pace
-  claim pulse.is_due() == (step * 60 * rate <= frame * pace)
-  claim (frame - 1) * pace < step * 60 * rate
-
-  if frame > 0 { the_beat_never_drifts(rate, first, pace, frame - 1) }
-}
-
 // The pulse after a frame at each of these paces, and how many steps it has taken.
 spec fn pulse_after(rate: Rate, first: Seat, paces: [Pace]) -> (Pulse, Int) {
   pace = paces.last() else return (Pulse(rate, seat: first), 0)
@@ -59,8 +32,9 @@ spec fn pulse_after(rate: Rate, first: Seat, paces: [Pace]) -> (Pulse, Int) {
   (pulse.ticked(pace), if pulse.is_due() { steps + 1 } else { steps })
 }
 
-// However the slider is moved, no seat is skipped, rushed or held back. Each frame is worth its own
-// pace's share of a step, and step n falls on the first frame by which those add up to n.
+// However long it plays and however the slider is moved, no seat is skipped, rushed or held back.
+// Each frame is worth its own pace's share of a step, and step n falls on the first frame by which
+// those add up to n. At a steady pace, that's the first frame that isn't before n / pace minutes.
 pub proof fn a_change_of_pace_loses_no_time(rate: Rate, first: Seat, paces: [Pace]) {
   spec pulse = pulse_after(rate, first, paces).0
   spec step = pulse_after(rate, first, paces).1
