@@ -2,7 +2,7 @@ import random
 import test_tabs { BrowserTab, becomes_true, css, open_blank_tab, wait }
 import ./helpers {
   NoSpeakers, any_rhythm, call_off, lines, link_to, marks, open_page, points_of, rhythm_on, row_for,
-  rower_at, step,
+  step,
 }
 import ./rhythm { Rhythm }
 import ./speakers { Speakers }

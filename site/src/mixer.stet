@@ -1,7 +1,7 @@
 // What each ear hears of the beats that are still ringing. Both ears go by the one formula, which
 // asks only whether a stroke is on the near side or the far one.
 import ./pulse { Rate }
-import ./rhythm { Seat, Side, Stroke }
+import ./rhythm { Side }
 import ./sequencer { Beat, Thump }
 import ./timbres
 import ./voices { Voices, is_high }

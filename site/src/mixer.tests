@@ -1,5 +1,5 @@
 import math { tau }
-import ./rhythm { Pair }
+import ./rhythm { Pair, Seat, Stroke }
 
 const rate = 48_000
 
